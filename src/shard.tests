@@ -1,0 +1,34 @@
+fn shard_of(names: [Str]) -> Shard {
+  var shard = Shard(Range { low: "", high: none })
+  for number, name in names { shard.insert(Row { name, number }) }
+  shard
+}
+
+test "a name is stored once, and keeps its first number" {
+  shard = shard_of(["bo", "al", "bo"])
+  expect shard.rows.keys() == ["al", "bo"] and shard.rows.values() == [1, 0]
+}
+
+test "a cut takes rows from the end that it's told to" {
+  var shard = shard_of(["al", "bo", "cy", "di", "ed"])
+  right = shard.cut(:right, 2)
+  expect right.rows.keys() == ["di", "ed"] and "{right.range}" == "di.."
+  left = shard.cut(:left, 1)
+  expect left.rows.keys() == ["al"] and "{left.range}" == "..bo"
+  expect shard.rows.keys() == ["bo", "cy"] and "{shard.range}" == "bo..di"
+}
+
+test "a cut takes the number of rows asked for, and a join undoes it" (
+  names: List<Text>,
+  side: Side,
+  choice: u8,
+) {
+  whole = shard_of((names + ["", "a"]).map(name => name[..]))
+  count = 1 + choice % (whole.rows.size - 1)
+  var shard = copy whole
+  part = shard.cut(side, count)
+  expect part.rows.size == count
+  shard.join(part)
+  expect shard.range == whole.range
+  expect shard.rows.keys() == whole.rows.keys() and shard.rows.values() == whole.rows.values()
+}
