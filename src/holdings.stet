@@ -1,0 +1,129 @@
+// The rows that one node has on its disk: those that it serves, and those on their way out.
+import ./policy { NodeId }
+import ./ranges { Range, Side }
+import ./shard { Row, Shard }
+
+// Rows that have been given away. The giver no longer serves them, and never takes them back, but
+// it keeps them until the taker confirms that they're on its own disk.
+pub data Parcel { to: NodeId, shard: Frozen<Shard> }
+
+// A node has no shard only while it's a recruit, between its old range and its new one.
+pub type Holdings { pub readonly shard: Shard?, pub readonly parcel: Parcel? }
+  // A node doesn't serve a name that it has given away.
+  claim if @shard is some(kept) and @parcel is some(given) {
+    every name: Text {
+      not (kept.range.covers(name) and given.shard.range.covers(name))
+    }
+  }
+
+pub fn Holdings.new(take range: Range) -> Holdings {
+  Holdings { shard: Shard(range), parcel: none }
+}
+
+pub fn Holdings.serves(self, name: Str) -> Bool { @shard is some(kept) and kept.range.covers(name) }
+
+pub fn Holdings.row_count(self) -> Size {
+  if @shard is some(kept) { kept.rows.size } else { 0 }
+}
+
+// True if the name is in the shard's range or the parcel's.
+pub spec fn Holdings.covers(self, name: Text) -> Bool {
+  (@shard is some(kept) and kept.range.covers(name))
+    or (@parcel is some(given) and given.shard.range.covers(name))
+}
+
+// The number that's stored for a name, in the shard or the parcel.
+pub spec fn Holdings.stored(self, name: Text) -> Int? {
+  if @shard is some(kept) and kept.range.covers(name) { return kept.rows.get(name) }
+  if @parcel is some(given) { given.shard.rows.get(name) } else { none }
+}
+
+pub spec fn has_same_contents(a: Holdings, b: Holdings) -> Bool {
+  every name: Text {
+    a.covers(name) == b.covers(name) and a.stored(name) == b.stored(name)
+  }
+}
+
+// True if `after` has every row and every part of a range that `before` has.
+pub spec fn loses_nothing(before: Holdings, after: Holdings) -> Bool {
+  every name: Text {
+    (not before.covers(name) or after.covers(name))
+      and (before.stored(name) is none or after.stored(name) == before.stored(name))
+  }
+}
+
+pub fn Holdings.insert(edit self, row: Row) {
+  require @serves(row.name)
+
+  claim loses_nothing(old self, self)
+  claim @stored(row.name) == ((old self).stored(row.name) else row.number)
+
+  edit kept = @shard else panic("a node that serves a name has a shard")
+  kept.insert(row)
+}
+
+// Moves the `count` rows at one end into a parcel.
+pub fn Holdings.give(edit self, to: NodeId, side: Side, count: Int) {
+  require @parcel is none
+
+  claim has_same_contents(old self, self)
+
+  edit kept = @shard else panic("only a node with a range gives rows away")
+  part = kept.cut(side, count)
+  @parcel = Parcel { to, shard: Frozen.of(part) }
+}
+
+// Moves the whole range into a parcel.
+pub fn Holdings.give_all(edit self, to: NodeId) {
+  require @parcel is none
+
+  claim has_same_contents(old self, self) and @shard is none
+
+  whole = @shard.take() else panic("only a node with a range gives it away")
+  @parcel = Parcel { to, shard: Frozen.of(whole) }
+}
+
+// Takes in another node's parcel, which has to touch this node's range if it has one.
+pub fn Holdings.accept(edit self, given: Shard) {
+  require @parcel is none
+
+  claim loses_nothing(old self, self)
+  claim every name: Text {
+    if given.range.covers(name) {
+      not (old self).covers(name) and @covers(name) and @stored(name) == given.rows.get(name)
+    } else {
+      @covers(name) == (old self).covers(name) and @stored(name) == (old self).stored(name)
+    }
+  }
+
+  if edit @shard is some(kept) { kept.join(given) } else { @shard = given }
+}
+
+pub fn Holdings.drop_parcel(edit self) {
+  claim identical(@shard, old @shard) and @parcel is none
+
+  @parcel = none
+}
+
+test "rows that are given away are kept, but not served, until the parcel is dropped" {
+  var giver = Holdings(Range { low: "", high: "m" })
+  var taker = Holdings(Range { low: "m", high: none })
+  for number, name in ["al", "bo", "cy"] { giver.insert(Row { name, number }) }
+  giver.give(1, :right, 2)
+  expect giver.serves("al") and not giver.serves("bo") and giver.row_count() == 1
+
+  parcel = giver.parcel else panic("no parcel")
+  taker.accept(parcel.shard.value)
+  expect taker.serves("bo") and taker.serves("zed") and taker.row_count() == 2
+  giver.drop_parcel()
+  expect giver.parcel is none and giver.row_count() == 1
+}
+
+test "a node that has given its whole range away can take a distant one" {
+  var node = Holdings(Range { low: "t", high: none })
+  node.give_all(1)
+  expect not node.serves("zed")
+  node.drop_parcel()
+  node.accept(Shard(Range { low: "b", high: "c" }))
+  expect node.serves("bo") and not node.serves("zed")
+}
