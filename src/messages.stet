@@ -1,6 +1,6 @@
 // Everything that's sent over the network. Any message may be lost, repeated or delivered late.
 import ./policy { Load, NodeId }
-import ./shard { Row }
+import ./shard { Row, Shard }
 
 pub type Address = node(NodeId) | importer
 
@@ -14,3 +14,22 @@ pub type Message =
   | stored(Text)  // The row with this name is on the node's disk.
   | news(Report)
   | hello  // The sender has restarted, and wants the receiver's news.
+  | move(Move, Step)
+
+// One attempt by a crowded node, the leader, to shed rows. `number` counts the leader's attempts,
+// and `rows` is what it held at the start.
+pub data Move { leader: NodeId, number: Size, rows: Size }
+
+// When two moves want the same node, the more crowded leader waits and the other gives up. So no
+// circle of moves can wait for each other.
+pub fn Move.outranks(self, other: Move) -> Bool { (@rows, @leader) > (other.rows, other.leader) }
+
+// Each request is repeated until it's answered.
+pub type Step =
+  | hold  // Keep your rows as they are, and help no other move.
+  | held(Report)
+  | refused                // The node is busy with a move that outranks this one.
+  | parcel(Frozen<Shard>)  // Take this range and its rows.
+  | received
+  | release  // The move is over, or has been given up.
+  | released

@@ -1,11 +1,17 @@
 // The rules that each node follows. A node takes one step for each message, timer tick or restart.
 // What a step changes on the disk is saved all at once, before any of its messages are sent.
+//
+// A move has one leader. It holds the nodes that it needs, decides from their exact loads, sees the
+// rows across, and releases them. No timeout ever undoes a step, so a slow or crashed node can
+// delay a move but can't split it.
+part leading, helping
+
 import ./board { Board }
 import ./holdings { Holdings, loses_nothing }
-import ./messages { Address, Envelope, Message, Report }
+import ./messages { Address, Envelope, Message, Move, Report, Step }
 import ./policy { Load, NodeId, Threshold }
-import ./ranges { Range }
-import ./shard { Row }
+import ./ranges { Range, Side }
+import ./shard { Row, Shard }
 
 pub type NodeCount = Size where it >= 1
 
@@ -17,12 +23,33 @@ pub type Node {
   // These are on the disk, and survive a crash.
   pub readonly holdings: Holdings,
   version: Size = 0,  // This goes up whenever the holdings change.
+  pub readonly role: Role = :free,
+  pub readonly moves_led: Size = 0,
+  last_released: Map<NodeId, Size> = Map(),  // Each leader's latest move that's known to be over.
 
   memory: Memory = Memory {},
 }
 
+pub type Role = free | leading(Move, helpers: List<NodeId>, Phase) | helping(Move, Stage)
+pub type Phase = gathering | handing_over | releasing
+pub type Stage = waiting | received
+
+pub fn Role.move(self) -> Move? {
+  match self {
+    :free => none
+    :leading(move, _, _) | :helping(move, _) => move
+  }
+}
+
 // What a crash wipes out.
-type Memory { board: Board = Board(), ticks: Size = 0, outbox: List<Envelope> = [] }
+type Memory {
+  board: Board = Board(),
+  has_news: Bool = true,  // Something has changed since the node last found no move to make.
+  held: Map<NodeId, Load> = Map(),  // The helpers that are known to be held for this node's move.
+  released: Set<NodeId> = Set(),  // The helpers that are known to be released from it.
+  ticks: Size = 0,
+  outbox: List<Envelope> = [],
+}
 
 pub fn Node.new(
   id: NodeId,
@@ -43,20 +70,64 @@ pub fn Node.restart(edit self) {
 }
 
 pub fn Node.tick(edit self) {
-  claim loses_nothing(old @holdings, @holdings)
+  claim identical(@holdings, old @holdings)
 
   @repeat_news()
+  @send_parcel()
+  @send_requests()
+  @consider_move()
 }
 
 pub fn Node.receive(edit self, from: Address, message: Message) {
-  claim loses_nothing(old @holdings, @holdings)
+  // A node forgets rows only when their taker confirms them, and then only those in the parcel.
+  claim if (old self).is_receipt(from, message) {
+    identical(@holdings.shard, old @holdings.shard)
+  } else {
+    loses_nothing(old @holdings, @holdings)
+  }
 
   match message {
     :store(row) => @store(from, row)
-    :news(report) => @memory.board.post(report)
+    :news(report) => @hear(report)
     :hello => @send(from, :news(@report()))
+    :move(move, step) => {
+      :node(peer) = from else panic("only nodes take part in moves")
+      @take_step(peer, move, step)
+    }
     :stored(_) => panic("only the importer is told that a row is stored")
   }
+}
+
+// True if the message confirms this node's parcel, in its current move, and is from the taker.
+pub spec fn Node.is_receipt(self, from: Address, message: Message) -> Bool {
+  message is :move(move, :received)
+    and @role.move() == move
+    and @holdings.parcel is some(parcel)
+    and from == :node(parcel.to)
+}
+
+fn Node.take_step(edit self, peer: NodeId, move: Move, step: Step) {
+  match step {
+    :hold => @on_hold(move)
+    :held(report) => @on_held(move, report)
+    :refused => @on_refused(move)
+    :parcel(given) => @on_parcel(peer, move, given.value)
+    :received => @on_received(peer, move)
+    :release => @on_release(move)
+    :released => @on_released(peer, move)
+  }
+}
+
+fn Node.send_parcel(edit self) {
+  if @role.move() is some(move) and @holdings.parcel is some(parcel) {
+    @tell(parcel.to, move, :parcel(parcel.shard))
+  }
+}
+
+fn Node.on_received(edit self, taker: NodeId, move: Move) {
+  if @role.move() != move or @holdings.parcel?.to != taker { return }
+  @holdings.drop_parcel()
+  @enter(:releasing)
 }
 
 // Hands over the messages that the last step sent.
@@ -74,11 +145,26 @@ fn Node.store(edit self, from: Address, row: Row) {
     return
   }
 
+  // A move is decided from loads that mustn't change under it. The importer will ask again.
+  if @role is not :free { return }
+
   threshold = policy.crossed(@first_threshold, @holdings.row_count())
   @holdings.insert(row)
-  @version += 1
+  @note_change()
   @send(from, :stored(row.name))
-  if policy.crossed(@first_threshold, @holdings.row_count()) != threshold { @announce() }
+  if policy.crossed(@first_threshold, @holdings.row_count()) != threshold {
+    @announce()
+    @consider_move()
+  }
+}
+
+fn Node.note_change(edit self) {
+  @version += 1
+  @memory.has_news = true
+}
+
+fn Node.hear(edit self, report: Report) {
+  if @memory.board.post(report) { @memory.has_news = true }
 }
 
 fn Node.announce(edit self) {
@@ -104,6 +190,10 @@ fn Node.send_to_peers(edit self, message: Message) {
   for peer in 0..@node_count {
     if peer != @id { @send(:node(peer), message) }
   }
+}
+
+fn Node.tell(edit self, peer: NodeId, move: Move, take step: Step) {
+  @send(:node(peer), :move(move, step))
 }
 
 fn Node.send(edit self, to: Address, take message: Message) {

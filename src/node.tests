@@ -1,6 +1,6 @@
 // A few nodes whose messages a test delivers by hand. Node 0 has the names below b, node 1 has
 // those under b, and so on. The first threshold is 8.
-type Bench { nodes: List<Node>, mail: Deque<Envelope> = Deque() }
+type Bench { nodes: List<Node>, mail: Deque<Envelope> = Deque(), history: List<Envelope> = [] }
 
 fn letter(index: Int) -> Text { "{Char(u8(97 + index))}" }
 
@@ -24,7 +24,10 @@ fn Bench.new(counts: [Int]) -> Bench {
 }
 
 fn Bench.collect(edit self, id: NodeId) {
-  for envelope in @nodes[id].take_outbox() { @mail.push_back(envelope) }
+  for envelope in @nodes[id].take_outbox() {
+    @mail.push_back(envelope)
+    @history.push(envelope)
+  }
 }
 
 fn Bench.restart(edit self, id: NodeId) {
@@ -45,6 +48,29 @@ fn Bench.deliver(edit self, envelope: Envelope) {
 
 fn Bench.deliver_all(edit self) {
   while @mail.pop_front() is some(envelope) { @deliver(envelope) }
+}
+
+// Delivers mail until the next message is such a step, and takes that one out.
+fn Bench.intercept(edit self, is_wanted: fn(Step) -> Bool) -> Envelope {
+  loop {
+    envelope = @mail.pop_front() else panic("that step was never sent")
+    if envelope.message is :move(_, step) and is_wanted(step) { return envelope }
+    @deliver(envelope)
+  }
+}
+
+// Ticks a node and delivers everything, again and again, until its move is over.
+fn Bench.finish(edit self, leader: NodeId) {
+  @deliver_all()
+  for _ in 0..10 {
+    for id in 0..@nodes.size {
+      if @nodes[leader].role is not :free and @nodes[id].role is not :free { @tick(id) }
+    }
+
+    @deliver_all()
+  }
+
+  expect @nodes.all(node => node.role is :free and node.holdings.parcel is none)
 }
 
 // Offers a node a row, and returns true if it says that it has stored it.
@@ -96,4 +122,73 @@ test "a crash keeps the rows, and the node asks for the news that it forgot" {
   expect bench.nodes[0].heard_rows(1) is none
   bench.deliver_all()
   expect bench.nodes[0].heard_rows(1) == 5 and bench.layout() == "..b=3 b..=5"
+}
+
+test "the row that crosses a threshold starts a slide" {
+  var bench = Bench([5, 8, 1])
+  expect bench.store(1, "bo")
+  bench.deliver_all()
+  expect bench.layout() == "..b=5 b..b05=5 b05..=5"
+  expect bench.nodes.all(node => node.role is :free)
+}
+
+test "a held node turns rows away until it's released" {
+  var bench = Bench([12, 0])
+  bench.tick(0)
+  held = bench.intercept(step => step is :held(_))
+  expect not bench.store(0, "al") and not bench.store(1, "bo")
+  bench.deliver(held)
+  bench.deliver_all()
+  expect bench.store(1, "bo")
+}
+
+test "a neighbor that turns out to be full is let go" {
+  var bench = Bench([12, 4])
+  expect bench.store(1, "bo")
+  bench.tick(0)
+  bench.finish(0)
+  expect bench.layout() == "..b=12 b..=5" and bench.nodes[0].moves_led == 1
+}
+
+test "of two moves that want one node, the more crowded waits and the other gives up" {
+  var bench = Bench([12, 0, 18])
+  first = each(0, 2)
+  bench.tick(first)
+  bench.tick(2 - first)
+  bench.finish(2)
+  expect bench.layout()
+    == if first == 2 { "..b=12 b..c09=9 c09..=9" } else { "..a06=6 a06..c06=12 c06..=12" }
+  expect bench.history.any(envelope => envelope.message is :move(_, :refused)) == (first == 2)
+}
+
+test "a hold that arrives after its release is ignored" {
+  var bench = Bench([12, 0])
+  move = Move { leader: 0, number: 1, rows: 12 }
+  for step in [Step.release, Step.hold] {
+    bench.deliver(Envelope { from: :node(0), to: :node(1), message: :move(move, step) })
+  }
+
+  expect bench.nodes[1].role is :free
+}
+
+// Runs node 0's move, but loses one message and may crash a node at that point. Then it delivers
+// every message a second time.
+fn layout_after_faults(counts: [Int], lost: Int, crashed: NodeId?) -> Text {
+  var bench = Bench(counts)
+  bench.tick(0)
+  for _ in 0..lost {
+    if bench.mail.pop_front() is some(envelope) { bench.deliver(envelope) }
+  }
+
+  bench.mail.pop_front()
+  if crashed is some(id) { bench.restart(id) }
+  bench.finish(0)
+  for envelope in copy bench.history { bench.deliver(envelope) }
+  bench.finish(0)
+  bench.layout()
+}
+
+test "a slide has the same result after a loss and a crash at any point, and a replay" {
+  crashed: NodeId? = each(none, 0, 1)
+  expect layout_after_faults([12, 0], each(0..16), crashed) == "..a06=6 a06..=6"
 }

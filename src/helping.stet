@@ -1,0 +1,41 @@
+// What a node does to help another node's move.
+part of node
+
+fn Node.on_hold(edit self, move: Move) {
+  // A late copy of a request mustn't reopen a move, or a late copy of its parcel would be taken
+  // too.
+  if @is_released_from(move) { return }
+
+  if @role is :free { @role = :helping(move, :waiting) }
+  if @role.move() == move {
+    @tell(move.leader, move, :held(@report()))
+  } else if @role.move() is some(current) and current.outranks(move) {
+    @tell(move.leader, move, :refused)
+  }
+
+  // Otherwise the leader goes on asking until this node is free.
+}
+
+fn Node.on_parcel(edit self, giver: NodeId, move: Move, given: Shard) {
+  :helping(current, stage) = @role else return
+  if current != move { return }
+  if stage is not :received {
+    @holdings.accept(given)
+    @note_change()
+    @role = :helping(move, :received)
+    @announce()
+  }
+
+  @tell(giver, move, :received)
+}
+
+// A release may overtake its hold, so it's recorded even by a node that was never held.
+fn Node.on_release(edit self, move: Move) {
+  if not @is_released_from(move) { @last_released[move.leader] = move.number }
+  if @role is :helping(current, _) and @is_released_from(current) { @role = :free }
+  @tell(move.leader, move, :released)
+}
+
+pub fn Node.is_released_from(self, move: Move) -> Bool {
+  @last_released.get(move.leader) is some(number) and move.number <= number
+}
