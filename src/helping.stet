@@ -16,6 +16,20 @@ fn Node.on_hold(edit self, move: Move) {
   // Otherwise the leader goes on asking until this node is free.
 }
 
+fn Node.on_vacate(edit self, move: Move, heir: NodeId) {
+  :helping(current, stage) = @role else return
+  if current != move { return }
+  if stage is :waiting {
+    @holdings.give_all(heir)
+    @note_change()
+    @role = :helping(move, :vacating)
+    @send_parcel()
+    @announce()
+  } else if stage is :vacating and @holdings.parcel is none {
+    @tell(move.leader, move, :vacated)
+  }
+}
+
 fn Node.on_parcel(edit self, giver: NodeId, move: Move, given: Shard) {
   :helping(current, stage) = @role else return
   if current != move { return }

@@ -5,17 +5,32 @@ part of node
 fn Node.consider_move(edit self) {
   if @role is not :free or not @memory.has_news { return }
   own = @load() else panic("a free node has a range")
-  plan = policy.choose(@first_threshold, own, @memory.board.loads()) else {
+  others = @memory.board.loads()
+  plan = policy.choose(@first_threshold, own, others) else {
     @memory.has_news = false
     return
   }
 
-  :slide(neighbor, _, _) = plan else return
   @moves_led += 1
-  @role = :leading(Move { leader: @id, number: @moves_led, rows: own.rows }, [neighbor], :gathering)
+  move = Move { leader: @id, number: @moves_led, rows: own.rows }
+  @role = :leading(move, helpers_for(plan, own, others), :gathering)
   @memory.held.clear()
   @memory.released.clear()
   @send_requests()
+}
+
+// A recruiting move holds both neighbors too, so that they're still full when the recruit moves.
+fn helpers_for(plan: policy.Plan, own: Load, others: [Load]) -> List<NodeId> {
+  match plan {
+    :slide(neighbor, _, _) => [neighbor]
+    :recruit(recruit, heir) => {
+      others
+        .filter(
+          other => other.node == recruit or other.node == heir or other.range.touches(own.range)
+        )
+        .map(other => other.node)
+    }
+  }
 }
 
 // Asks for whatever the move is waiting for. After a crash, that includes answers that it once had.
@@ -25,6 +40,7 @@ fn Node.send_requests(edit self) {
     :gathering => for helper in helpers.filter(helper => not @memory.held.has(helper)) {
       @tell(helper, move, :hold)
     }
+    :recruiting(recruit, heir) => @tell(recruit, move, :vacate(heir))
     :handing_over => {}
     :releasing => for helper in helpers.filter(helper => not @memory.released.has(helper)) {
       @tell(helper, move, :release)
@@ -46,16 +62,22 @@ fn Node.on_held(edit self, move: Move, report: Report) {
   if @memory.held.size == helpers.size { @decide() }
 }
 
-// Chooses again, now from loads that are exact and can't change.
+// Chooses again, now from loads that are exact and can't change. A move that goes ahead from here
+// is never given up.
 fn Node.decide(edit self) {
   own = @load() else panic("a leader has a range")
   match policy.choose(@first_threshold, own, @memory.held.values()) {
     some(:slide(neighbor, side, count)) => @hand_over(neighbor, side, count)
-    else => @enter(:releasing)
+    some(:recruit(recruit, heir)) => @enter(:recruiting(recruit, heir))
+    none => @enter(:releasing)
   }
 }
 
-// From here on the move can't be given up.
+fn Node.on_vacated(edit self, move: Move) {
+  :leading(current, _, :recruiting(recruit, _)) = @role else return
+  if current == move { @hand_over(recruit, :right, @holdings.row_count() / 2) }
+}
+
 fn Node.hand_over(edit self, taker: NodeId, side: Side, count: Int) {
   @holdings.give(taker, side, count)
   @note_change()

@@ -28,7 +28,9 @@ pub fn Move.outranks(self, other: Move) -> Bool { (@rows, @leader) > (other.rows
 pub type Step =
   | hold  // Keep your rows as they are, and help no other move.
   | held(Report)
-  | refused                // The node is busy with a move that outranks this one.
+  | refused               // The node is busy with a move that outranks this one.
+  | vacate(heir: NodeId)  // Give your whole range to this neighbor of yours.
+  | vacated
   | parcel(Frozen<Shard>)  // Take this range and its rows.
   | received
   | release  // The move is over, or has been given up.

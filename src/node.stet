@@ -31,8 +31,8 @@ pub type Node {
 }
 
 pub type Role = free | leading(Move, helpers: List<NodeId>, Phase) | helping(Move, Stage)
-pub type Phase = gathering | handing_over | releasing
-pub type Stage = waiting | received
+pub type Phase = gathering | recruiting(recruit: NodeId, heir: NodeId) | handing_over | releasing
+pub type Stage = waiting | vacating | received
 
 pub fn Role.move(self) -> Move? {
   match self {
@@ -111,6 +111,8 @@ fn Node.take_step(edit self, peer: NodeId, move: Move, step: Step) {
     :hold => @on_hold(move)
     :held(report) => @on_held(move, report)
     :refused => @on_refused(move)
+    :vacate(heir) => @on_vacate(move, heir)
+    :vacated => @on_vacated(move)
     :parcel(given) => @on_parcel(peer, move, given.value)
     :received => @on_received(peer, move)
     :release => @on_release(move)
@@ -127,7 +129,7 @@ fn Node.send_parcel(edit self) {
 fn Node.on_received(edit self, taker: NodeId, move: Move) {
   if @role.move() != move or @holdings.parcel?.to != taker { return }
   @holdings.drop_parcel()
-  @enter(:releasing)
+  if @role is :helping(_, _) { @tell(move.leader, move, :vacated) } else { @enter(:releasing) }
 }
 
 // Hands over the messages that the last step sent.

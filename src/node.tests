@@ -192,3 +192,39 @@ test "a slide has the same result after a loss and a crash at any point, and a r
   crashed: NodeId? = each(none, 0, 1)
   expect layout_after_faults([12, 0], each(0..16), crashed) == "..a06=6 a06..=6"
 }
+
+test "a recruit gives its range to its heir, and only then takes half of the crowded node's" {
+  var bench = Bench([9, 20, 9, 3, 5])
+  bench.tick(1)
+  vacated = bench.intercept(step => step is :vacated)
+  expect bench.layout() == "..b=9 b..c=20 c..d=9 none d..=8"
+  bench.deliver(vacated)
+  bench.deliver_all()
+  expect bench.layout() == "..b=9 b..b10=10 c..d=9 b10..c=10 d..=8"
+}
+
+test "a recruiting move becomes a slide if a neighbor is lighter than the board said" {
+  var bench = Bench([9, 20, 2, 3, 5])
+  stale = Load { node: 2, range: Range { low: "c", high: "d" }, rows: 9 }
+  bench.nodes[1].memory.board = Board()
+  bench.nodes[1].hear(Report { node: 2, version: 0, load: stale })
+  for peer in [0, 3, 4] { bench.nodes[1].hear(bench.nodes[peer].report()) }
+  bench.tick(1)
+  expect bench.nodes[1].role is :leading(_, helpers, _) and helpers.sorted() == [0, 2, 3, 4]
+  bench.deliver_all()
+  expect bench.layout() == "..b=9 b..b11=11 b11..d=11 d..e=3 e..=5"
+}
+
+test "a recruit that has filled up since its news stays where it is" {
+  var bench = Bench([20, 9, 4])
+  expect bench.store(2, "cy")
+  bench.tick(0)
+  bench.finish(0)
+  expect bench.layout() == "..b=20 b..c=9 c..=5" and bench.nodes[0].moves_led == 1
+}
+
+test "recruiting has the same result after a loss and a crash at any point, and a replay" {
+  crashed: NodeId? = each(none, 0, 1, 2, 3)
+  expect layout_after_faults([20, 9, 6, 3], each(0..48), crashed)
+    == "..a10=10 b..c=9 c..=9 a10..b=10"
+}
