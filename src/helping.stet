@@ -31,6 +31,18 @@ fn Node.on_vacate(edit self, move: Move, heir: NodeId) {
 }
 
 fn Node.on_parcel(edit self, giver: NodeId, move: Move, given: Shard) {
+  // A receipt is sent only by a node that has taken this move's parcel.
+  claim identical(self, old self) or @role == :helping(move, :received)
+
+  // The first copy to arrive is taken whole.
+  claim if old @role == :helping(move, :waiting) or old @role == :helping(move, :vacating) {
+    every name: Text {
+      if given.range.covers(name) {
+        @holdings.serves(name) and @holdings.stored(name) == given.rows.get(name)
+      }
+    }
+  }
+
   :helping(current, stage) = @role else return
   if current != move { return }
   if stage is not :received {
@@ -45,8 +57,16 @@ fn Node.on_parcel(edit self, giver: NodeId, move: Move, given: Shard) {
 
 // A release may overtake its hold, so it's recorded even by a node that was never held.
 fn Node.on_release(edit self, move: Move) {
-  if not @is_released_from(move) { @last_released[move.leader] = move.number }
-  if @role is :helping(current, _) and @is_released_from(current) { @role = :free }
+  if not @is_released_from(move) {
+    if @role is :helping(current, _)
+        and current.leader == move.leader
+        and current.number <= move.number {
+      @role = :free
+    }
+
+    @last_released[move.leader] = move.number
+  }
+
   @tell(move.leader, move, :released)
 }
 

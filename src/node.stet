@@ -29,6 +29,13 @@ pub type Node {
 
   memory: Memory = Memory {},
 }
+  claim if @role is :helping(move, _) { not @is_released_from(move) }
+  // Not even a crash makes a node forget that it has had a move's parcel.
+  claim every pub method {
+    every move: Move {
+      if (old self).is_past_parcel(move) { @is_past_parcel(move) }
+    }
+  }
 
 pub type Role = free | leading(Move, helpers: List<NodeId>, Phase) | helping(Move, Stage)
 pub type Phase = gathering | recruiting(recruit: NodeId, heir: NodeId) | handing_over | releasing
@@ -86,6 +93,17 @@ pub fn Node.receive(edit self, from: Address, message: Message) {
     loses_nothing(old @holdings, @holdings)
   }
 
+  // A parcel is taken at most once, however many copies arrive and however late.
+  claim if message is :move(move, :parcel(_)) {
+    identical(@holdings, old @holdings)
+      or (not (old self).is_past_parcel(move) and @is_past_parcel(move))
+  }
+
+  // While a node takes part in a move, nothing but that move changes its range or its rows.
+  claim if (old @role).move() is some(current) {
+    identical(@holdings, old @holdings) or (message is :move(move, _) and move == current)
+  }
+
   match message {
     :store(row) => @store(from, row)
     :news(report) => @hear(report)
@@ -104,6 +122,10 @@ pub spec fn Node.is_receipt(self, from: Address, message: Message) -> Bool {
     and @role.move() == move
     and @holdings.parcel is some(parcel)
     and from == :node(parcel.to)
+}
+
+pub spec fn Node.is_past_parcel(self, move: Move) -> Bool {
+  @is_released_from(move) or @role == :helping(move, :received)
 }
 
 fn Node.take_step(edit self, peer: NodeId, move: Move, step: Step) {
