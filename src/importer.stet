@@ -1,0 +1,61 @@
+// The client that feeds rows to the nodes while they rebalance.
+import ./board { Board }
+import ./messages { Envelope, Message }
+import ./shard { Row }
+
+// The most rows that wait for a confirmation at once.
+const window = 64
+
+pub type Importer {
+  pub readonly rows: List<Row>,
+  pub readonly offered: Size = 0,  // The rows from this index on haven't been sent yet.
+  unconfirmed: Map<Text, Row> = Map(),
+  board: Board = Board(),
+  outbox: List<Envelope> = [],
+}
+
+// The rows need different names.
+pub fn Importer.new(take rows: List<Row>) -> Importer { Importer { rows } }
+
+pub fn Importer.confirmed_count(self) -> Int { @offered - @unconfirmed.size }
+
+pub fn Importer.is_done(self) -> Bool { @confirmed_count() == @rows.size }
+
+// True if a node has said that the row at this index is on its disk.
+pub fn Importer.is_confirmed(self, index: Int) -> Bool {
+  index < @offered and not @unconfirmed.has(@rows[index].name)
+}
+
+// Sends each unconfirmed row again, since it may have been lost, or have met a busy or wrong node.
+pub fn Importer.tick(edit self) {
+  for row in @unconfirmed.values() { @send(row) }
+  @fill_window()
+}
+
+pub fn Importer.receive(edit self, message: Message) {
+  match message {
+    :stored(name) => {
+      _ = @unconfirmed.swap_remove(name)
+      @fill_window()
+    }
+    :news(report) => @board.post(report)
+    :store(_) | :hello | :move(_, _) => panic("that message is only sent to nodes")
+  }
+}
+
+// Hands over the messages that the last step sent.
+pub fn Importer.take_outbox(edit self) -> List<Envelope> { @outbox.take() }
+
+fn Importer.fill_window(edit self) {
+  while @unconfirmed.size < window and @rows.get(@offered) is some(row) {
+    @offered += 1
+    @unconfirmed[row.name] = row
+    @send(row)
+  }
+}
+
+// A row whose owner isn't known waits for a later tick.
+fn Importer.send(edit self, row: Row) {
+  owner = @board.nodes_where(range => range.covers(row.name)).first() else return
+  @outbox.push(Envelope { from: :importer, to: :node(owner), message: :store(row) })
+}

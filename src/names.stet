@@ -1,0 +1,66 @@
+// Makes up the directory: the rows to import, and the ranges that the nodes start with.
+import random
+import ./network { Percent, happens }
+import ./node { NodeCount }
+import ./ranges { Range }
+import ./shard { Row }
+
+const alphabet_size = 26
+const name_size = 8
+
+pub type Letters = Text
+  where not it.is_empty() and it.bytes.all(byte => 'a' <= byte <= 'z'), "needs letters from a to z"
+
+// Returns `count` rows with different names, numbered from 0. A name starts with one of the `hot`
+// letters `skew` percent of the time, and otherwise with any letter.
+pub fn make_rows(edit rng: random.Rng, count: Size, hot: Letters, skew: Percent) -> List<Row> {
+  var names = Set<Text>()
+  while names.size < count {
+    var name = ""
+    if happens(edit rng, skew) { name.push_char(Char(hot[rng.below(hot.size)])) }
+    while name.size < name_size { name.push_char(letter(rng.below(alphabet_size))) }
+    names.add(name)
+  }
+
+  var rows = List<Row>()
+  for name in names { rows.push(Row { name, number: rows.size }) }
+  rows
+}
+
+// Divides the alphabet evenly, as someone would who hadn't seen the import.
+pub fn even_ranges(count: NodeCount) -> List<Range> {
+  List.filled_by(count, index => Range {
+    low: if index == 0 { "" } else { boundary(index, count) },
+    high: if index + 1 < count { boundary(index + 1, count) } else { none },
+  })
+}
+
+// The name that's `index / count` of the way through the alphabet, with just enough letters to tell
+// `count` such names apart.
+fn boundary(index: Int, count: NodeCount) -> Text {
+  var name = "", remainder = index, distinct_names = 1
+  while distinct_names < count {
+    name.push_char(letter(remainder * alphabet_size / count))
+    remainder = remainder * alphabet_size % count
+    distinct_names *= alphabet_size
+  }
+
+  name
+}
+
+fn letter(index: Int) -> Char { Char(u8(Int('a') + index)) }
+
+test "the alphabet is divided evenly, among any number of nodes" {
+  expect even_ranges(1).map(range => "{range}") == [".."]
+  expect even_ranges(4).map(range => "{range}") == ["..g", "g..n", "n..t", "t.."]
+  many = even_ranges(each(26, 27, 677))
+  for index in 1..many.size { expect many[index - 1].is_followed_by(many[index]) }
+}
+
+test "names pile up under the hot letters" {
+  var rng = random.new(1)
+  expect make_rows(edit rng, 100, "q", 100).all(row => row.name.starts_with("q"))
+  rows = make_rows(edit rng, 1000, "ms", 80)
+  expect 750 < rows.count(row => row.name[0] is 'm' | 's') < 880
+  expect Set.of(rows.map(row => row.name)).size == 1000 and rows[999].number == 999
+}
