@@ -1,0 +1,94 @@
+// Checks the spec's rules by looking at every node's disk at once, which no node can do. It doesn't
+// call the policy, so that a mistake there isn't repeated here.
+import ./importer { Importer }
+import ./node { Node }
+import ./policy { Load, NodeId, Threshold }
+import ./shard { Shard }
+
+pub table Violation | message: Str {
+  gap               | "some names have no range"
+  overlap           | "two ranges overlap"
+  row_lost          | "a row was lost"
+  row_invented      | "a row was doubled, changed or never imported"
+  needless_recruit  | "a node was recruited although a neighbor was light enough to help"
+}
+
+// Every shard in alphabetical order, including each parcel that its taker doesn't have yet.
+fn shards_of(nodes: [Node]) -> List<read Shard> {
+  var shards = List<read Shard>()
+  for node in nodes {
+    if node.holdings.shard is some(kept) { shards.push(kept) }
+    if node.holdings.parcel is some(parcel)
+        and not nodes[parcel.to].holdings.serves(parcel.shard.range.low) {
+      shards.push(parcel.shard.value)
+    }
+  }
+
+  shards.sort_with((a, b) => a.range.low < b.range.low)
+  shards
+}
+
+// Each name is in exactly one shard's range, and the shards hold `row_count` rows between them.
+pub fn check_ranges(nodes: [Node], row_count: Int) {
+  shards = shards_of(nodes)
+  var covered_to: Text? = ""
+  for shard in shards {
+    end = covered_to else fail Violation.overlap
+    if shard.range.low < end { fail Violation.overlap }
+    if shard.range.low > end { fail Violation.gap }
+    covered_to = shard.range.high
+  }
+
+  if covered_to is not none { fail Violation.gap }
+  found = shards.sum(shard => shard.rows.size)
+  if found < row_count { fail Violation.row_lost }
+  if found > row_count { fail Violation.row_invented }
+}
+
+// Each confirmed row is stored exactly once, and whatever is stored is a row that was sent.
+pub fn check_rows(nodes: [Node], importer: Importer) {
+  var unseen = Map.of(importer.rows[..importer.offered], row => (row.name, row.number))
+  for shard in shards_of(nodes) {
+    for entry in shard.rows.iter() {
+      if unseen.swap_remove(entry.key) != entry.value { fail Violation.row_invented }
+    }
+  }
+
+  for index, row in importer.rows {
+    if importer.is_confirmed(index) and unseen.has(row.name) { fail Violation.row_lost }
+  }
+}
+
+// True if `crowded` is above some threshold that `rows` would fit into `times` over.
+fn is_light(first: Threshold, crowded: Size, rows: Size, times: Int) -> Bool {
+  var threshold: Int = first
+  while threshold < crowded {
+    if rows * times <= threshold { return true }
+    threshold *= 2
+  }
+
+  false
+}
+
+// `loads` are in alphabetical order, with no gap beside the one at `index`.
+fn has_light_neighbor(first: Threshold, loads: [Load], index: Int) -> Bool {
+  [index - 1, index + 1].any(beside => {
+    loads.get(beside) is some(neighbor) and is_light(first, loads[index].rows, neighbor.rows, 2)
+  })
+}
+
+// Call this at the moment that a recruit gives up its range. `loads` are in alphabetical order.
+pub fn check_recruit(first: Threshold, loads: [Load], leader: NodeId) {
+  index = loads.find_where(load => load.node == leader) else panic("a leader has a range")
+  if has_light_neighbor(first, loads, index) { fail Violation.needless_recruit }
+}
+
+// True if no node has a light neighbor, or a node to recruit. `loads` are in alphabetical order.
+pub fn is_balanced(first: Threshold, loads: [Load]) -> Bool {
+  for index, load in loads {
+    if has_light_neighbor(first, loads, index) { return false }
+    if loads.any(other => is_light(first, load.rows, other.rows, 4)) { return false }
+  }
+
+  true
+}

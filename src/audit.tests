@@ -1,0 +1,59 @@
+// The audit is only worth something if it notices a broken rule, so these break each one.
+import ./ranges { Range }
+import ./shard { Row }
+
+// An empty `high` stands for the end of the alphabet.
+fn node_with(low: Str, high: Str, rows: [Row] = []) -> Node {
+  var node = Node(0, 1, 8, Range { low, high: if high.is_empty() { none } else { high } })
+  for row in rows { node.receive(:importer, :store(row)) }
+  node
+}
+
+fn row(name: Str, number: Int = 0) -> Row { Row { name, number } }
+
+fn loads_of(counts: [Size]) -> List<Load> {
+  List.filled_by(counts.size, node => Load {
+    node,
+    range: Range { low: "", high: none },
+    rows: counts[node],
+  })
+}
+
+test "a gap or an overlap is noticed, wherever it is" {
+  check_ranges([node_with("m", ""), node_with("", "m")], 0)
+  expect check_ranges([node_with("a", "")], 0) fails :gap
+  expect check_ranges([node_with("", "z")], 0) fails :gap
+  expect check_ranges([node_with("", "m"), node_with("ma", "")], 0) fails :gap
+  expect check_ranges([node_with("", "ma"), node_with("m", "")], 0) fails :overlap
+  expect check_ranges([node_with("", ""), node_with("m", "")], 0) fails :overlap
+}
+
+test "a wrong number of rows is noticed" {
+  nodes = [node_with("", "", [row("al")])]
+  check_ranges(nodes, 1)
+  expect check_ranges(nodes, 2) fails :row_lost
+  expect check_ranges(nodes, 0) fails :row_invented
+}
+
+test "a row that's lost, doubled, changed or made up is noticed" {
+  var importer = Importer([row("al"), row("bo")])
+  importer.tick()
+  importer.receive(:stored("al"))
+  good = node_with("", "", [row("al")])
+  check_rows([good], importer)
+  expect check_rows([node_with("", "", [row("bo")])], importer) fails :row_lost
+  expect check_rows([good, good], importer) fails :row_invented
+  expect check_rows([node_with("", "", [row("al", 1)])], importer) fails :row_invented
+  expect check_rows([node_with("", "", [row("al"), row("cy")])], importer) fails :row_invented
+}
+
+test "recruiting beside a light neighbor is noticed" {
+  check_recruit(8, loads_of([9, 17, 9, 0]), 1)
+  expect check_recruit(8, loads_of([8, 17, 9]), 1) fails :needless_recruit
+  expect check_recruit(8, loads_of([9, 17, 8]), 1) fails :needless_recruit
+}
+
+test "balance means that no move is due" {
+  expect is_balanced(8, loads_of([8, 0])) and is_balanced(8, loads_of([32, 9, 5]))
+  expect not is_balanced(8, loads_of([9, 4])) and not is_balanced(8, loads_of([17, 9, 5, 4]))
+}
