@@ -11,9 +11,15 @@ fn Node.on_hold(edit self, move: Move) {
     @tell(move.leader, move, :held(@report()))
   } else if @role.move() is some(current) and current.outranks(move) {
     @tell(move.leader, move, :refused)
+  } else if @memory.next_to_help is not some(next) or move.outranks(next) {
+    @memory.next_to_help = move
   }
+}
 
-  // Otherwise the leader goes on asking until this node is free.
+// A node that has just become free helps a waiting move at once. If it waited to be asked again, it
+// might always have started another doomed move of its own by then.
+fn Node.help_next(edit self) {
+  if @role is :free and @memory.next_to_help.take() is some(move) { @on_hold(move) }
 }
 
 fn Node.on_vacate(edit self, move: Move, heir: NodeId) {
@@ -68,6 +74,7 @@ fn Node.on_release(edit self, move: Move) {
   }
 
   @tell(move.leader, move, :released)
+  @help_next()
 }
 
 pub fn Node.is_released_from(self, move: Move) -> Bool {

@@ -95,4 +95,5 @@ fn Node.on_released(edit self, helper: NodeId, move: Move) {
   if current != move { return }
   @memory.released.add(helper)
   if @memory.released.size == helpers.size { @role = :free }
+  @help_next()
 }

@@ -54,6 +54,7 @@ type Memory {
   has_news: Bool = true,  // Something has changed since the node last found no move to make.
   held: Map<NodeId, Load> = Map(),  // The helpers that are known to be held for this node's move.
   released: Set<NodeId> = Set(),  // The helpers that are known to be released from it.
+  next_to_help: Move? = none,  // The highest-ranking move that is waiting for this node.
   ticks: Size = 0,
   outbox: List<Envelope> = [],
 }

@@ -228,3 +228,11 @@ test "recruiting has the same result after a loss and a crash at any point, and 
   expect layout_after_faults([20, 9, 6, 3], each(0..48), crashed)
     == "..a10=10 b..c=9 c..=9 a10..b=10"
 }
+
+test "a move that waits for a node gets it as soon as it's free, without asking again" {
+  var bench = Bench([12, 0, 18])
+  bench.tick(0)
+  bench.tick(2)
+  bench.deliver_all()
+  expect bench.layout() == "..a06=6 a06..c06=12 c06..=12"
+}
