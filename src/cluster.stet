@@ -1,0 +1,115 @@
+// The nodes and the importer together, with the audit watching each step. It knows nothing of time
+// or chance, so its caller chooses what happens next.
+import ./audit
+import ./importer { Importer }
+import ./messages { Address, Envelope }
+import ./names
+import ./node { Node, NodeCount }
+import ./policy { Load, NodeId, Threshold }
+import ./shard { Row }
+
+// The parcels of one kind that have been sent, each counted once however often it's repeated.
+pub data Tally { parcels: Size = 0, rows: Size = 0 }
+
+pub data Moved {
+  slid: Tally = Tally {},     // From a crowded node to its neighbor.
+  vacated: Tally = Tally {},  // From a recruit to its heir.
+  split: Tally = Tally {},    // From a crowded node to its recruit.
+}
+
+pub type Cluster {
+  first_threshold: Threshold,
+  pub readonly nodes: List<Node>,
+  pub readonly importer: Importer,
+  pub readonly stored_rows: Int = 0,
+  pub readonly moved: Moved = Moved {},
+}
+
+pub fn Cluster.new(
+  node_count: NodeCount,
+  first_threshold: Threshold,
+  take rows: List<Row>,
+) -> Cluster {
+  ranges = names.even_ranges(node_count)
+  nodes = List.filled_by(node_count, id => Node(id, node_count, first_threshold, ranges[id]))
+  Cluster { first_threshold, nodes, importer: Importer(rows) }
+}
+
+// Each of these three takes one step, and returns the messages that it sent.
+pub fn Cluster.restart(edit self, id: NodeId) -> List<Envelope> {
+  @nodes[id].restart()
+  @nodes[id].take_outbox()
+}
+
+pub fn Cluster.tick(edit self, address: Address) -> List<Envelope> {
+  :node(id) = address else {
+    @importer.tick()
+    return @importer.take_outbox()
+  }
+
+  @nodes[id].tick()
+  @nodes[id].take_outbox()
+}
+
+pub fn Cluster.deliver(edit self, envelope: Envelope) -> List<Envelope> {
+  :node(id) = envelope.to else {
+    @importer.receive(envelope.message)
+    return @importer.take_outbox()
+  }
+
+  before = glance_at(@nodes[id])
+  @nodes[id].receive(envelope.from, envelope.message)
+  after = glance_at(@nodes[id])
+  if envelope.message is :store(_) {
+    @stored_rows += @nodes[id].holdings.row_count() - (before.load?.rows else 0)
+  } else if after != before {
+    audit.check_ranges(@nodes, @stored_rows)
+    if after.has_parcel and not before.has_parcel { @watch_departure(id) }
+  }
+
+  @nodes[id].take_outbox()
+}
+
+// Enough of a node to tell whether a step has changed its holdings.
+data Glance { load: Load?, has_parcel: Bool }
+
+fn glance_at(node: Node) -> Glance {
+  Glance { load: node.load(), has_parcel: node.holdings.parcel is not none }
+}
+
+// Counts the parcel that a node has just packed, and checks that any recruit was needed.
+fn Cluster.watch_departure(edit self, giver: NodeId) {
+  parcel = @nodes[giver].holdings.parcel else panic("the giver has just packed a parcel")
+  move = @nodes[giver].role.move() else panic("rows only leave in a move")
+  if @nodes[giver].holdings.shard is none {
+    audit.check_recruit(@first_threshold, @loads(), move.leader)
+    @moved.vacated.add(parcel.shard.rows.size)
+  } else if @nodes[parcel.to].holdings.shard is none {
+    @moved.split.add(parcel.shard.rows.size)
+  } else {
+    @moved.slid.add(parcel.shard.rows.size)
+  }
+}
+
+fn Tally.add(edit self, rows: Size) {
+  @parcels += 1
+  @rows += rows
+}
+
+// What each node serves, in alphabetical order.
+pub fn Cluster.loads(self) -> List<Load> {
+  @nodes.filter_map(node => node.load()).sorted_by(load => load.range.low[..])
+}
+
+// True if the import is in, no move is under way, and none is due.
+pub fn Cluster.is_settled(self) -> Bool {
+  @importer.is_done()
+    and @nodes.all(node => node.role is :free and node.holdings.parcel is none)
+    and audit.is_balanced(@first_threshold, @loads())
+}
+
+// Checks the ranges, and each row by name.
+pub fn Cluster.audit(self) {
+  audit.check_ranges(@nodes, @stored_rows)
+  audit.check_rows(@nodes, @importer)
+}
