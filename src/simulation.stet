@@ -1,0 +1,161 @@
+// Runs an import on a cluster in simulated time, with crashes and message faults throughout.
+import random
+import ./cluster { Cluster }
+import ./messages { Address, Envelope }
+import ./names { Letters }
+import ./network { Faults, Network, Percent, Traffic, happens }
+import ./node { NodeCount }
+import ./policy { NodeId, Threshold }
+import ./timeline { Timeline }
+
+pub type Patience = Duration where it > 0s, "has to be more than 0"
+
+pub data Settings {
+  nodes: NodeCount,
+  threshold: Threshold,
+  rows: Size,
+  hot: Letters,
+  skew: Percent,
+  is_sorted: Bool,
+  faults: Faults,
+  crash: Percent,
+  patience: Patience,
+  seed: Int,
+}
+
+pub data Outcome {
+  is_settled: Bool,  // Otherwise nothing made progress for as long as the settings' patience.
+  elapsed: Duration,
+  cluster: Cluster,
+  traffic: Traffic,
+  crashes: Crashes,
+}
+
+pub data Crashes { total: Size = 0, in_moves: Size = 0 }
+
+const tick_ms = 50
+const max_downtime_ms = 500
+
+// At an inspection, the simulation looks at whether the run is over.
+type Event = arrival(Envelope) | tick(Address) | restart(NodeId) | inspection
+
+type Simulation {
+  cluster: Cluster,
+  network: Network,
+  timeline: Timeline<Event> = Timeline(),
+  rng: random.Rng,
+  crash_chance: Percent,
+  down: Set<NodeId> = Set(),
+  crashes: Crashes = Crashes {},
+}
+
+// The same settings always give the same outcome. It fails if the audit finds a broken rule.
+pub fn run(settings: Settings) -> Outcome {
+  var simulation = Simulation(settings)
+  is_settled = simulation.run_until_settled(settings.patience)
+  elapsed = simulation.timeline.now
+  if is_settled { simulation.deliver_stragglers() }
+  simulation.cluster.audit()
+  Simulation { cluster, network, crashes, .. } = take simulation
+  Outcome { is_settled, elapsed, cluster, traffic: network.traffic, crashes }
+}
+
+fn Simulation.new(settings: Settings) -> Simulation {
+  // The rows have a stream of their own, so that a seed imports the same names under any faults.
+  var name_rng = random.stream(settings.seed, 0)
+  var rows = names.make_rows(edit name_rng, settings.rows, settings.hot, settings.skew)
+  if settings.is_sorted { rows.sort_with((a, b) => a.name < b.name) }
+
+  var simulation = Simulation {
+    cluster: Cluster(settings.nodes, settings.threshold, rows),
+    network: Network(settings.faults, random.stream(settings.seed, 1)),
+    rng: random.stream(settings.seed, 2),
+    crash_chance: settings.crash,
+  }
+
+  for id in 0..settings.nodes {
+    simulation.timeline.schedule(0s, :restart(id))
+    simulation.schedule_tick(:node(id))
+  }
+
+  simulation.schedule_tick(:importer)
+  simulation.timeline.schedule(0s, :inspection)
+  simulation
+}
+
+// Returns false if no row is confirmed and no parcel is packed for as long as `patience`.
+fn Simulation.run_until_settled(edit self, patience: Patience) -> Bool {
+  var progress = (0, @cluster.moved), progress_time = 0s
+  loop {
+    match @timeline.advance() else panic("an inspection is always scheduled") {
+      :arrival(envelope) => @deliver(envelope)
+      :tick(address) => @tick(address)
+      :restart(id) => {
+        @down.swap_remove(id)
+        @send_all(@cluster.restart(id))
+      }
+      :inspection => {
+        if @cluster.is_settled() { return true }
+        latest = (@cluster.importer.confirmed_count(), @cluster.moved)
+        if latest != progress {
+          progress = latest
+          progress_time = @timeline.now
+        }
+
+        if @timeline.now - progress_time >= patience { return false }
+        @timeline.schedule(Duration.from_ms(tick_ms), :inspection)
+      }
+    }
+  }
+}
+
+// Brings every node up and lets the last late copies arrive, so that the final audit would see any
+// harm that they did.
+fn Simulation.deliver_stragglers(edit self) {
+  @crash_chance = 0
+  for id in replace(edit @down, Set()) { @send_all(@cluster.restart(id)) }
+  while @timeline.advance() is some(event) {
+    if event is :arrival(envelope) { @deliver(envelope) }
+  }
+
+  if not @cluster.is_settled() { panic("a late message can't start a move") }
+}
+
+fn Simulation.deliver(edit self, envelope: Envelope) {
+  if @is_down(envelope.to) { return }
+  var sent = @cluster.deliver(envelope)
+  if envelope.message is :move(_, _) { @maybe_crash(envelope.to, edit sent) }
+  @send_all(sent)
+}
+
+fn Simulation.tick(edit self, address: Address) {
+  @schedule_tick(address)
+  if @is_down(address) { return }
+  var sent = @cluster.tick(address)
+  @maybe_crash(address, edit sent)
+  @send_all(sent)
+}
+
+// Timers drift, so the nodes never act in a fixed order.
+fn Simulation.schedule_tick(edit self, address: Address) {
+  @timeline.schedule(Duration.from_ms(tick_ms / 2 + @rng.below(tick_ms)), :tick(address))
+}
+
+fn Simulation.is_down(self, address: Address) -> Bool { address is :node(id) and @down.has(id) }
+
+// A crash comes after the step is on the disk, but perhaps before all of its messages are out.
+fn Simulation.maybe_crash(edit self, address: Address, edit sent: List<Envelope>) {
+  :node(id) = address else return
+  if not happens(edit @rng, @crash_chance) { return }
+  sent.truncate(@rng.below(sent.size + 1))
+  @down.add(id)
+  @timeline.schedule(Duration.from_ms(1 + @rng.below(max_downtime_ms)), :restart(id))
+  @crashes.total += 1
+  if @cluster.nodes[id].role is not :free { @crashes.in_moves += 1 }
+}
+
+fn Simulation.send_all(edit self, sent: [Envelope]) {
+  for envelope in sent {
+    @network.send(delay => @timeline.schedule(delay, :arrival(envelope)))
+  }
+}
