@@ -5,7 +5,7 @@ import ./node { Node }
 import ./policy { Load, NodeId, Threshold }
 import ./shard { Shard }
 
-pub table Violation | message: Str {
+pub table Violation | message: LogLine {
   gap               | "some names have no range"
   overlap           | "two ranges overlap"
   row_lost          | "a row was lost"

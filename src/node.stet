@@ -13,7 +13,7 @@ import ./policy { Load, NodeId, Threshold }
 import ./ranges { Range, Side }
 import ./shard { Row, Shard }
 
-pub type NodeCount = Size where it >= 1
+pub type NodeCount = Int where it >= 1
 
 pub type Node {
   pub readonly id: NodeId,
