@@ -13,9 +13,7 @@ fn Node.consider_move(edit self) {
 
   @moves_led += 1
   move = Move { leader: @id, number: @moves_led, rows: own.rows }
-  @role = :leading(move, helpers_for(plan, own, others), :gathering)
-  @memory.held.clear()
-  @memory.released.clear()
+  @role = :leading(move, helpers_for(plan, own, others), :gathering([]))
   @send_requests()
 }
 
@@ -33,17 +31,17 @@ fn helpers_for(plan: policy.Plan, own: Load, others: [Load]) -> List<NodeId> {
   }
 }
 
-// Asks for whatever the move is waiting for. After a crash, that includes answers that it once had.
+// Asks for whatever the move is waiting for.
 fn Node.send_requests(edit self) {
-  :leading(move, helpers, phase) = @role else return
+  :leading(move, helpers, phase) = copy @role else return
   match phase {
-    :gathering => for helper in helpers.filter(helper => not @memory.held.has(helper)) {
-      @tell(helper, move, :hold)
+    :gathering(held) => for helper in helpers {
+      if not held.any(load => load.node == helper) { @tell(helper, move, :hold) }
     }
     :recruiting(recruit, heir) => @tell(recruit, move, :vacate(heir))
     :handing_over => {}
-    :releasing => for helper in helpers.filter(helper => not @memory.released.has(helper)) {
-      @tell(helper, move, :release)
+    :releasing(released) => for helper in helpers {
+      if not released.has(helper) { @tell(helper, move, :release) }
     }
   }
 }
@@ -56,20 +54,25 @@ fn Node.enter(edit self, phase: Phase) {
 
 fn Node.on_held(edit self, move: Move, report: Report) {
   @hear(report)
-  :leading(current, helpers, :gathering) = @role else return
-  if current != move { return }
-  @memory.held[report.node] = report.load else panic("a node that's newly held has a range")
-  if @memory.held.size == helpers.size { @decide() }
+  :leading(current, helpers, :gathering(earlier)) = @role else return
+  if current != move or earlier.any(load => load.node == report.node) { return }
+  var held = copy earlier
+  held.push(report.load else panic("a node that's newly held has a range"))
+  if held.size == helpers.size {
+    @decide(held)
+  } else {
+    @role = :leading(move, helpers, :gathering(held))
+  }
 }
 
 // Chooses again, now from loads that are exact and can't change. A move that goes ahead from here
 // is never given up.
-fn Node.decide(edit self) {
+fn Node.decide(edit self, held: [Load]) {
   own = @load() else panic("a leader has a range")
-  match policy.choose(@first_threshold, own, @memory.held.values()) {
+  match policy.choose(@first_threshold, own, held) {
     some(:slide(neighbor, side, count)) => @hand_over(neighbor, side, count)
     some(:recruit(recruit, heir)) => @enter(:recruiting(recruit, heir))
-    none => @enter(:releasing)
+    none => @enter(:releasing([]))
   }
 }
 
@@ -87,13 +90,18 @@ fn Node.hand_over(edit self, taker: NodeId, side: Side, count: Int) {
 }
 
 fn Node.on_refused(edit self, move: Move) {
-  if @role is :leading(current, _, :gathering) and current == move { @enter(:releasing) }
+  if @role is :leading(current, _, :gathering(_)) and current == move { @enter(:releasing([])) }
 }
 
 fn Node.on_released(edit self, helper: NodeId, move: Move) {
-  :leading(current, helpers, :releasing) = @role else return
-  if current != move { return }
-  @memory.released.add(helper)
-  if @memory.released.size == helpers.size { @role = :free }
+  :leading(current, helpers, :releasing(earlier)) = @role else return
+  if current != move or earlier.has(helper) { return }
+  released = earlier + [helper]
+  @role = if released.size == helpers.size {
+    :free
+  } else {
+    :leading(move, helpers, :releasing(released))
+  }
+
   @help_next()
 }

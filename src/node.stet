@@ -38,7 +38,14 @@ pub type Node {
   }
 
 pub type Role = free | leading(Move, helpers: List<NodeId>, Phase) | helping(Move, Stage)
-pub type Phase = gathering | recruiting(recruit: NodeId, heir: NodeId) | handing_over | releasing
+
+// A leader saves each answer as it comes, so that even one that crashes often gets ahead.
+pub type Phase =
+  | gathering(held: List<Load>)
+  | recruiting(recruit: NodeId, heir: NodeId)
+  | handing_over
+  | releasing(released: List<NodeId>)
+
 pub type Stage = waiting | vacating | received
 
 pub fn Role.move(self) -> Move? {
@@ -51,9 +58,7 @@ pub fn Role.move(self) -> Move? {
 // What a crash wipes out.
 type Memory {
   board: Board = Board(),
-  has_news: Bool = true,  // Something has changed since the node last found no move to make.
-  held: Map<NodeId, Load> = Map(),  // The helpers that are known to be held for this node's move.
-  released: Set<NodeId> = Set(),  // The helpers that are known to be released from it.
+  has_news: Bool = true,       // Something has changed since the node last found no move to make.
   next_to_help: Move? = none,  // The highest-ranking move that is waiting for this node.
   ticks: Size = 0,
   outbox: List<Envelope> = [],
@@ -152,7 +157,7 @@ fn Node.send_parcel(edit self) {
 fn Node.on_received(edit self, taker: NodeId, move: Move) {
   if @role.move() != move or @holdings.parcel?.to != taker { return }
   @holdings.drop_parcel()
-  if @role is :helping(_, _) { @tell(move.leader, move, :vacated) } else { @enter(:releasing) }
+  if @role is :helping(_, _) { @tell(move.leader, move, :vacated) } else { @enter(:releasing([])) }
 }
 
 // Hands over the messages that the last step sent.

@@ -236,3 +236,14 @@ test "a move that waits for a node gets it as soon as it's free, without asking 
   bench.deliver_all()
   expect bench.layout() == "..a06=6 a06..c06=12 c06..=12"
 }
+
+test "a leader that crashes after every step still finishes its move" {
+  var bench = Bench([20, 9, 6, 3])
+  bench.tick(0)
+  while bench.mail.pop_front() is some(envelope) {
+    bench.deliver(envelope)
+    if envelope.to == :node(0) and envelope.message is :move(_, _) { bench.restart(0) }
+  }
+
+  expect bench.layout() == "..a10=10 b..c=9 c..=9 a10..b=10" and bench.nodes[0].role is :free
+}

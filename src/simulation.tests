@@ -78,6 +78,10 @@ test "a run passes its audit even if the faults are too bad to finish" (
   expect outcome.cluster.importer.confirmed_count() <= outcome.cluster.stored_rows <= sample.rows
 }
 
+test "nodes that crash at every other step still settle" {
+  expect_balanced(Settings { ..stormy(), crash: 50, is_sorted: true })
+}
+
 test "a run that can't make progress gives up" {
   outcome = run(Settings { ..stormy(), faults: Faults { loss: 100 }, patience: 5s })
   expect not outcome.is_settled and outcome.elapsed == 5s and outcome.cluster.stored_rows == 0
