@@ -14,7 +14,7 @@ data Options {
   nodes: NodeCount = 12,  // how many nodes share the directory
   rows: Size = 10_000,  // how many rows to import
   threshold: Threshold = 16,  // the first threshold, in rows; each later one is double
-  hot: Letters = "ms",  // the letters that names pile up under
+  hot: Letters = "msb",  // the letters that names pile up under, one after another
   skew: Percent = 90,  // the share of names that are put under those letters
   sorted: Bool,  // import in alphabetical order
   loss: Percent = 10,  // the chance that a message is lost

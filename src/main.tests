@@ -11,7 +11,7 @@ test "one row past the threshold slides half of the rows to the neighbor" with s
       stdout: """
         node  from      rows
            0  (start)      5  ##############################
-           1  arfnuqrj     4  ########################
+           1  ambbmmpj     4  ########################
 
         Result    settled after 0.10s of simulated time, with 9 rows
         Balance   4 to 5 rows a node (1.25 to 1); with no moves, up to 9

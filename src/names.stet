@@ -11,13 +11,14 @@ const name_size = 8
 pub type Letters = Text
   where not it.is_empty() and it.bytes.all(byte => 'a' <= byte <= 'z'), "needs letters from a to z"
 
-// Returns `count` rows with different names, numbered from 0. A name starts with one of the `hot`
-// letters `skew` percent of the time, and otherwise with any letter.
+// Returns `count` rows with different names, numbered from 0. The `hot` letters take turns, so the
+// crowded end moves. A name starts with the current one `skew` percent of the time, and otherwise
+// with any letter.
 pub fn make_rows(edit rng: random.Rng, count: Size, hot: Letters, skew: Percent) -> List<Row> {
   var names = Set<Text>()
   while names.size < count {
     var name = ""
-    if happens(edit rng, skew) { name.push_char(Char(hot[rng.below(hot.size)])) }
+    if happens(edit rng, skew) { name.push_char(Char(hot[names.size * hot.size / count])) }
     while name.size < name_size { name.push_char(letter(rng.below(alphabet_size))) }
     names.add(name)
   }
@@ -57,10 +58,11 @@ test "the alphabet is divided evenly, among any number of nodes" {
   for index in 1..many.size { expect many[index - 1].is_followed_by(many[index]) }
 }
 
-test "names pile up under the hot letters" {
+test "names pile up under each hot letter in turn" {
   var rng = random.new(1)
   expect make_rows(edit rng, 100, "q", 100).all(row => row.name.starts_with("q"))
   rows = make_rows(edit rng, 1000, "ms", 80)
-  expect 750 < rows.count(row => row.name[0] is 'm' | 's') < 880
+  expect 375 < rows[..500].count(row => row.name.starts_with("m")) < 440
+  expect 375 < rows[500..].count(row => row.name.starts_with("s")) < 440
   expect Set.of(rows.map(row => row.name)).size == 1000 and rows[999].number == 999
 }
