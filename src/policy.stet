@@ -102,7 +102,8 @@ fn knows_both_neighbors(own: Load, others: [Load]) -> Bool {
 
 spec fn has_light_neighbor(first: Threshold, own: Load, others: [Load]) -> Bool {
   crossed(first, own.rows) is some(threshold) and any other in others {
-    own.range.touches(other.range) and 2 * other.rows <= threshold
+    (is_beside(own.range, :left, other.range) or is_beside(own.range, :right, other.range))
+      and 2 * other.rows <= threshold
   }
 }
 
