@@ -14,3 +14,17 @@
 4. A distant node is recruited only when neither neighbor is light enough to help.
 5. A recruit gives away its own range before it takes another.
 6. Competing moves never block each other for good, and they end with the directory balanced.
+
+## Other rules
+- A node that's part of a move turns new rows away, and the importer sends them again.
+- A node also makes a move when news shows that one is due, and not only as it crosses a threshold.
+- Nobody is recruited while both of the lightest node's neighbors are above the crowded node's
+  threshold. One of those neighbors slides rows into it first.
+- Nodes start with equal parts of the alphabet. Names are made up, with 8 letters each.
+- A crash keeps a node down for up to half a second. It forgets the news, and any messages that it
+  hadn't sent. Each step is saved whole or not at all. The importer doesn't crash.
+- Messages are never corrupted or forged.
+- Faults go on until the nodes settle. A run stalls when no row has been confirmed, and no parcel
+  packed, for as long as `--patience`.
+- "Moved" counts a row once for each parcel that it's in, however often that parcel is sent.
+  "Attempts" includes moves that gave way to another, or that found their news was stale.
