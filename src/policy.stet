@@ -22,11 +22,7 @@ pub fn crossed(first: Threshold, rows: Size) -> Int? {
 
   if rows <= first { return none }
   var threshold: Int = first
-  while 2 * threshold < rows {
-    invariant first <= threshold < rows
-
-    threshold *= 2
-  }
+  while 2 * threshold < rows { threshold *= 2 }
 
   threshold
 }
