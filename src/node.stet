@@ -22,7 +22,7 @@ pub type Node {
 
   // These are on the disk, and survive a crash.
   pub readonly holdings: Holdings,
-  version: Size = 0,  // This goes up whenever the holdings change.
+  version: Size = 0,  // This goes up whenever the range or the rows that it serves change.
   pub readonly role: Role = :free,
   pub readonly moves_led: Size = 0,
   last_released: Map<NodeId, Size> = Map(),  // Each leader's latest move that's known to be over.
