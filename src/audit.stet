@@ -77,7 +77,8 @@ fn has_light_neighbor(first: Threshold, loads: [Load], index: Int) -> Bool {
   })
 }
 
-// Call this at the moment that a recruit gives up its range. `loads` are in alphabetical order.
+// Call this at the moment that a recruit gives up its range. `loads` are in alphabetical order, and
+// include the one that it had.
 pub fn check_recruit(first: Threshold, loads: [Load], leader: NodeId) {
   index = loads.find_where(load => load.node == leader) else panic("a leader has a range")
   if has_light_neighbor(first, loads, index) { fail Violation.needless_recruit }

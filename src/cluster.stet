@@ -82,7 +82,9 @@ fn Cluster.watch_departure(edit self, giver: NodeId) {
   parcel = @nodes[giver].holdings.parcel else panic("the giver has just packed a parcel")
   move = @nodes[giver].role.move() else panic("rows only leave in a move")
   if @nodes[giver].holdings.shard is none {
-    audit.check_recruit(@first_threshold, @loads(), move.leader)
+    // The recruit counts where it was, in case it's the very neighbor that could have helped.
+    vacated = Load { node: giver, range: parcel.shard.range, rows: parcel.shard.rows.size }
+    audit.check_recruit(@first_threshold, in_order(@loads() + [vacated]), move.leader)
     @moved.vacated.add(parcel.shard.rows.size)
   } else if @nodes[parcel.to].holdings.shard is none {
     @moved.split.add(parcel.shard.rows.size)
@@ -97,9 +99,9 @@ fn Tally.add(edit self, rows: Size) {
 }
 
 // What each node serves, in alphabetical order.
-pub fn Cluster.loads(self) -> List<Load> {
-  @nodes.filter_map(node => node.load()).sorted_by(load => load.range.low[..])
-}
+pub fn Cluster.loads(self) -> List<Load> { in_order(@nodes.filter_map(node => node.load())) }
+
+fn in_order(loads: [Load]) -> List<Load> { loads.sorted_by(load => load.range.low[..]) }
 
 // True if the import is in, no move is under way, and none is due.
 pub fn Cluster.is_settled(self) -> Bool {

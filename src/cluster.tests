@@ -1,6 +1,9 @@
 // These play the worst network that they can. Any message that was ever sent may arrive at any
 // time, any number of times or never, and any node may restart between two steps.
 import random
+import ./messages { Move, Step }
+import ./ranges { Range }
+import ./shard { Shard }
 
 type Adversary {
   cluster: Cluster,
@@ -86,4 +89,100 @@ test "those games include slides and recruits" {
   expect games.sum(moved => moved.slid.parcels) >= 10
   expect games.sum(moved => moved.vacated.parcels) >= 10
   expect games.all(moved => moved.vacated.parcels == moved.split.parcels)
+}
+
+// Honest nodes never set the audit off, so the tests below forge messages to make them break a
+// rule.
+
+// Four nodes, whose ranges start at "", g, n and t, hold these numbers of rows. They hear no news,
+// so they start no moves. The first threshold is 4.
+fn cluster_with(counts: [Int; 4]) -> Cluster {
+  var rows = List<Row>()
+  for id, letter in ["a", "g", "n", "t"] {
+    for _ in 0..counts[id] {
+      rows.push(Row { name: "{letter}{rows.size}", number: rows.size })
+    }
+  }
+
+  var cluster = Cluster(4, 4, rows)
+  _ = cluster.tick(:importer)
+  for row in rows {
+    for id in 0..4 { cluster.offer(id, row) }
+  }
+
+  cluster
+}
+
+fn Cluster.offer(edit self, id: NodeId, row: Row) {
+  for reply in @deliver(Envelope { from: :importer, to: :node(id), message: :store(row) }) {
+    if reply.to is :importer { _ = @deliver(reply) }
+  }
+}
+
+// Delivers a step of a move that node 0 never started.
+fn Cluster.forge(edit self, from: NodeId, to: NodeId, step: Step) {
+  move = Move { leader: 0, number: 1, rows: 9 }
+  _ = @deliver(Envelope { from: :node(from), to: :node(to), message: :move(move, step) })
+}
+
+// Has node 3 pack its whole range for node 2, and holds node 2.
+fn Cluster.forge_recruit(edit self) {
+  @forge(0, 2, :hold)
+  @forge(0, 3, :hold)
+  @forge(0, 3, :vacate(2))
+}
+
+fn parcel_of(low: Str, high: Text?, rows: [Row] = []) -> Step {
+  var shard = Shard(Range { low, high })
+  for row in rows { shard.insert(row) }
+  :parcel(Frozen.of(shard))
+}
+
+test "the step that leaves a gap fails" {
+  var cluster = cluster_with([9, 5, 1, 0])
+  cluster.forge_recruit()
+  expect cluster.forge(2, 3, :received) fails :gap
+}
+
+test "the step that makes an overlap fails" {
+  var cluster = cluster_with([9, 5, 1, 0])
+  cluster.forge(0, 1, :hold)
+  expect cluster.forge(0, 1, parcel_of("n", "p")) fails :overlap
+}
+
+test "the step that loses or adds a row fails" {
+  var cluster = cluster_with([9, 5, 1, 1])
+  cluster.forge_recruit()
+  if each(true, false) {
+    expect cluster.forge(3, 2, parcel_of("t", none)) fails :row_lost
+  } else {
+    rows = [Row { name: "t15", number: 15 }, Row { name: "zed", number: 0 }]
+    expect cluster.forge(3, 2, parcel_of("t", none, rows)) fails :row_invented
+  }
+}
+
+test "the step that recruits a node fails if the leader's neighbor is light" {
+  var full = cluster_with([9, 5, 1, 0]), light = cluster_with([9, 4, 1, 0])
+  expect full.forge_recruit() succeeds
+  expect light.forge_recruit() fails :needless_recruit
+}
+
+test "recruiting the light neighbor itself is needless too" {
+  var cluster = cluster_with([9, 1, 5, 5])
+  cluster.forge(0, 1, :hold)
+  expect cluster.forge(0, 1, :vacate(2)) fails :needless_recruit
+}
+
+test "the final audit sees a row that was changed on its way" {
+  var cluster = cluster_with([9, 5, 1, 1])
+  number = each(15, 16)
+  cluster.forge_recruit()
+  cluster.forge(3, 2, parcel_of("t", none, [Row { name: "t15", number }]))
+  if number == 15 { cluster.audit() } else { expect cluster.audit() fails :row_invented }
+}
+
+test "the final audit checks the ranges too" {
+  var cluster = cluster_with([9, 5, 1, 0])
+  cluster.nodes[3] = Node(3, 4, 4, Range { low: "u", high: none })
+  expect cluster.audit() fails :gap
 }
