@@ -50,6 +50,14 @@ fn Options.settings(self) -> Settings {
 }
 
 fn main() -> u8 {
+  // A broken rule always exits with 3, and prints no summary.
+  claim if simulation.run failed _ { result == 3 and summary.describe never called }
+
+  // The summary, with its "Audit" line, only describes the outcome of a run that passed its audit.
+  claim before summary.describe(described) {
+    last simulation.run returned audited and identical(audited, described)
+  }
+
   options = cli.read<Options>("ranges") catch e { return cli.report(e) }
   outcome = simulation.run(options.settings()) catch violation {
     return io.report(3, "ranges: a rule was broken: {violation.message}")

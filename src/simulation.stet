@@ -1,5 +1,6 @@
 // Runs an import on a cluster in simulated time, with crashes and message faults throughout.
 import random
+import ./audit
 import ./cluster { Cluster }
 import ./messages { Address, Envelope }
 import ./names { Letters }
@@ -51,6 +52,18 @@ type Simulation {
 
 // The same settings always give the same outcome. It fails if the audit finds a broken rule.
 pub fn run(settings: Settings) -> Outcome {
+  // Settled or stalled, the cluster that's returned has passed the final audit.
+  claim if succeeds {
+    last Cluster.audit(audited) returned _ and identical(audited, result.cluster)
+  }
+
+  // No check's failure is swallowed on the way.
+  claim if succeeds {
+    audit.check_ranges never failed
+      and audit.check_rows never failed
+      and audit.check_recruit never failed
+  }
+
   var simulation = Simulation(settings)
   is_settled = simulation.run_until_settled(settings.patience)
   elapsed = simulation.timeline.now

@@ -30,3 +30,10 @@ done
 "$PROGRAM" > first
 "$PROGRAM" > second
 diff first second
+
+if [ -w /dev/full ]; then
+  code=0
+  "$PROGRAM" --rows 10 > /dev/full 2> err || code=$?
+  [ "$code" = 4 ] || { echo "lost output exited with $code, and not 4"; exit 1; }
+  grep -q '^ranges: output was lost' err
+fi
