@@ -1,3 +1,6 @@
+import ./messages { Move }
+import ./shard { Row }
+
 fn stormy() -> Settings {
   Settings {
     nodes: 8,
@@ -90,4 +93,114 @@ test "a run that can't make progress gives up" {
 test "a seed repeats its run, and another seed doesn't" {
   expect run(stormy()).traffic == run(stormy()).traffic
   expect run(stormy()).traffic != run(Settings { ..stormy(), seed: 2 }).traffic
+}
+
+// A simulation that hasn't begun, on a network with no faults, with nothing on its timeline.
+fn at_rest(crash: Percent, seed: Int = 1) -> Simulation {
+  var simulation = Simulation(Settings { ..stormy(), faults: Faults {}, crash, seed })
+  simulation.timeline = Timeline()
+  simulation
+}
+
+// Empties the timeline, and returns the messages that were on their way.
+fn Simulation.take_mail(edit self) -> List<Envelope> {
+  var mail = List<Envelope>()
+  while @timeline.advance() is some(event) {
+    if event is :arrival(envelope) { mail.push(envelope) }
+  }
+
+  mail
+}
+
+fn store_al() -> Envelope {
+  Envelope { from: :importer, to: :node(0), message: :store(Row { name: "al", number: 0 }) }
+}
+
+fn hold() -> Envelope {
+  move = Move { leader: 1, number: 1, rows: 9 }
+  Envelope { from: :node(1), to: :node(0), message: :move(move, :hold) }
+}
+
+test "a node that's down takes no message and no tick" {
+  is_down = each(false, true)
+  var simulation = at_rest(0)
+  simulation.down.add(if is_down { 0 } else { 1 })
+  simulation.deliver(store_al())
+  simulation.deliver(hold())
+  node = simulation.cluster.nodes[0]
+  expect node.holdings.serves("al") and (node.holdings.row_count() == 0) == is_down
+  expect (node.role is :free) == is_down and simulation.take_mail().is_empty() == is_down
+
+  simulation.tick(:node(0))
+  expect simulation.take_mail().is_empty() == is_down
+}
+
+test "a crash at a tick loses any number of the step's last messages" {
+  var counts = Set<Int>()
+  for seed in 0..20 {
+    var simulation = at_rest(100, seed)
+    simulation.tick(:node(0))
+    mail = simulation.take_mail()
+    counts.add(mail.size)
+
+    // This tick sends news to node 1, and then to the importer.
+    if mail is [only] { expect only.to == :node(1) }
+  }
+
+  expect counts == Set.of([0, 1, 2])
+}
+
+test "a crash in a move keeps the step on the disk, but may lose its answer" {
+  var counts = Set<Int>()
+  for seed in 0..20 {
+    var simulation = at_rest(100, seed)
+    simulation.deliver(hold())
+    expect simulation.is_down(:node(0)) and simulation.cluster.nodes[0].role is :helping(_, _)
+    expect simulation.crashes == Crashes { total: 1, in_moves: 1 }
+    counts.add(simulation.take_mail().size)
+  }
+
+  expect counts == Set.of([0, 1])
+}
+
+test "a crashed node is down for up to half a second" {
+  var downtimes = List<Duration>()
+  var simulation = at_rest(100)
+  for _ in 0..200 {
+    crash_time = simulation.timeline.now
+    var sent = List<Envelope>()
+    simulation.maybe_crash(:node(3), edit sent)
+    expect simulation.timeline.advance() is some(:restart(3))
+    downtimes.push(simulation.timeline.now - crash_time)
+  }
+
+  expect downtimes.all(time => 0s < time <= 500ms) and downtimes.any(time => time > 450ms)
+  expect simulation.crashes == Crashes { total: 200, in_moves: 0 }
+}
+
+test "the importer never crashes" {
+  var simulation = at_rest(100)
+  simulation.tick(:importer)
+  expect simulation.crashes.total == 0 and simulation.down.is_empty()
+}
+
+test "a node comes back from a crash by restarting, and asks the others for news" {
+  var simulation = at_rest(0)
+  simulation.down.add(3)
+  simulation.timeline.schedule(0s, :restart(3))
+  simulation.timeline.schedule(0s, :inspection)
+  expect not simulation.run_until_settled(1ms) and simulation.down.is_empty()
+
+  // It sends its news to 7 nodes and the importer, and a hello to 7 nodes, who each answer.
+  expect simulation.network.traffic.sent == 8 + 7 + 7
+}
+
+test "the last late messages reach even a node that was down as the run settled" {
+  var simulation = Simulation(Settings { ..stormy(), rows: 0, crash: 100 })
+  simulation.down.add(0)
+  simulation.timeline.schedule(2s, :arrival(store_al()))
+  simulation.deliver_stragglers()
+
+  // Nobody imported that row, so the audit shows that it arrived.
+  expect simulation.cluster.audit() fails :row_invented
 }
