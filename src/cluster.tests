@@ -40,6 +40,31 @@ fn Adversary.behave(edit self) {
   while @take_any() is some(envelope) { @post(@cluster.deliver(envelope)) }
 }
 
+// Works out what has moved from the messages alone. The cluster's own count looks at the disks.
+fn Adversary.moved_by_mail(self) -> Moved {
+  var parcels = Map<(Move, NodeId), Size>(), recruiting = Set<Move>()
+  for envelope in @past_steps {
+    (:node(sender), :move(move, step)) = (envelope.from, envelope.message) else continue
+    if step is :vacate(_) { recruiting.add(move) }
+    if step is :parcel(shard) { parcels[(move, sender)] = shard.rows.size }
+  }
+
+  var moved = Moved {}
+  for (move, giver), rows in parcels {
+    edit tally = if not recruiting.has(move) {
+      moved.slid
+    } else if giver == move.leader {
+      moved.split
+    } else {
+      moved.vacated
+    }
+
+    tally = Tally { parcels: tally.parcels + 1, rows: tally.rows + rows }
+  }
+
+  moved
+}
+
 const row_count = 40
 
 // Audits the cluster after every step, and then lets it settle.
@@ -65,6 +90,7 @@ fn play(seed: Int, node_count: NodeCount, threshold: Threshold, hot: names.Lette
   scan = loads.flat_map(load => game.cluster.nodes[load.node].holdings.shard?.rows.keys() else [])
   expect scan == rows.map(row => row.name).sorted() and loads.size == node_count
   expect loads.all(a => a.rows <= threshold or loads.all(b => a.rows < 8 * b.rows))
+  expect game.cluster.moved == game.moved_by_mail()
   game.cluster.moved
 }
 
