@@ -26,6 +26,30 @@ test "one row past the threshold slides half of the rows to the neighbor" with s
   })
 }
 
+test "each option reaches the simulation" with scenarios {
+  is_sorted = each(false, true)
+  settings = Settings {
+    nodes: 5,
+    threshold: 3,
+    rows: 70,
+    hot: "ck",
+    skew: 80,
+    is_sorted,
+    faults: Faults { loss: 15, repeat: 25, late: 4 },
+    crash: 6,
+    patience: 10m,
+    seed: 7,
+  }
+
+  expected = summary.describe(simulation.run(settings))
+  with_tool(() => {
+    directory = "--nodes 5 --threshold 3 --rows 70 --hot ck --skew 80"
+    faults = "--loss 15 --repeat 25 --late 4 --crash 6 --seed 7"
+    result = run_command("{directory} {faults}{if is_sorted { " --sorted" } else { "" }}")
+    expect result == CommandResult { stdout: expected }
+  })
+}
+
 test "one node with no rows is settled from the start" with scenarios {
   with_tool(() => {
     result = run_command("--nodes 1 --rows 0")

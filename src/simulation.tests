@@ -204,3 +204,19 @@ test "the last late messages reach even a node that was down as the run settled"
   // Nobody imported that row, so the audit shows that it arrived.
   expect simulation.cluster.audit() fails :row_invented
 }
+
+fn imported_rows(settings: Settings) -> List<Row> { Simulation(settings).cluster.importer.rows }
+
+test "a sorted import has the same rows, in alphabetical order" {
+  unsorted = imported_rows(stormy())
+  expect not unsorted.map(row => row.name).is_sorted()
+  expect imported_rows(Settings { ..stormy(), is_sorted: true })
+    == unsorted.sorted_by(row => row.name[..])
+}
+
+test "the names follow the seed, the letters and the skew, and not the faults" {
+  rows = imported_rows(stormy())
+  expect rows.size == 400 and 340 < rows.count(row => row.name.starts_with("s")) < 380
+  expect imported_rows(Settings { ..stormy(), faults: Faults {}, crash: 0 }) == rows
+  expect imported_rows(Settings { ..stormy(), seed: 2 }) != rows
+}

@@ -31,6 +31,18 @@ done
 "$PROGRAM" > second
 diff first second
 
+# This is the run that README.md shows. If a change to the nodes alters it, update both.
+tail -n 7 first > summary
+diff - summary <<'END'
+Result    settled after 8.00s of simulated time, with 10,000 rows
+Balance   364 to 1,176 rows a node (3.23 to 1); with no moves, up to 3,119
+Moves     21 slides and 5 recruits, from 55 attempts
+Moved     5,091 rows: 2,975 slid, 458 from recruits, 1,658 to recruits
+Messages  43,275 sent: 4,457 lost, 1,880 repeated, 841 late
+Crashes   27, with 8 in the middle of a move
+Audit     no gap or overlap, each row stored once, no needless recruit
+END
+
 if [ -w /dev/full ]; then
   code=0
   "$PROGRAM" --rows 10 > /dev/full 2> err || code=$?
