@@ -52,11 +52,34 @@ pub spec fn loses_nothing(before: Holdings, after: Holdings) -> Bool {
   }
 }
 
+// True if `after` is `before` with this one row. A name that was there keeps its number.
+pub spec fn gains_row(before: Holdings, after: Holdings, row: Row) -> Bool {
+  before.serves(row.name) and every name: Text {
+    after.covers(name) == before.covers(name)
+      and if name == row.name {
+        after.stored(name) == (before.stored(name) else row.number)
+      } else {
+        after.stored(name) == before.stored(name)
+      }
+  }
+}
+
+// True if `after` is `before` with all of `given`, which it serves, and `before` had none of that.
+pub spec fn gains_shard(before: Holdings, after: Holdings, given: Shard) -> Bool {
+  every name: Text {
+    if given.range.covers(name) {
+      not before.covers(name) and after.serves(name) and after.stored(name) == given.rows.get(name)
+    } else {
+      after.covers(name) == before.covers(name) and after.stored(name) == before.stored(name)
+    }
+  }
+}
+
 pub fn Holdings.insert(edit self, row: Row) {
   require @serves(row.name)
 
   claim loses_nothing(old self, self)
-  claim @stored(row.name) == ((old self).stored(row.name) else row.number)
+  claim gains_row(old self, self, row) and identical(@parcel, old @parcel)
 
   edit kept = @shard else panic("a node that serves a name has a shard")
   kept.insert(row)
@@ -88,13 +111,7 @@ pub fn Holdings.accept(edit self, given: Shard) {
   require @parcel is none
 
   claim loses_nothing(old self, self)
-  claim every name: Text {
-    if given.range.covers(name) {
-      not (old self).covers(name) and @covers(name) and @stored(name) == given.rows.get(name)
-    } else {
-      @covers(name) == (old self).covers(name) and @stored(name) == (old self).stored(name)
-    }
-  }
+  claim gains_shard(old self, self, given)
 
   if edit @shard is some(kept) { kept.join(given) } else { @shard = given }
 }

@@ -7,7 +7,7 @@
 part leading, helping
 
 import ./board { Board }
-import ./holdings { Holdings, loses_nothing }
+import ./holdings { Holdings, gains_row, gains_shard, has_same_contents, loses_nothing }
 import ./messages { Address, Envelope, Message, Move, Report, Step }
 import ./policy { Load, NodeId, Threshold }
 import ./ranges { Range, Side }
@@ -97,6 +97,24 @@ pub fn Node.receive(edit self, from: Address, message: Message) {
     identical(@holdings.shard, old @holdings.shard)
   } else {
     loses_nothing(old @holdings, @holdings)
+  }
+
+  // It gains nothing but the row or the parcel that it was sent, and takes all of that or none.
+  claim (old self).is_receipt(from, message)
+    or has_same_contents(old @holdings, @holdings)
+    or (message is :store(row) and gains_row(old @holdings, @holdings, row))
+    or (message is :move(_, :parcel(given)) and gains_shard(old @holdings, @holdings, given.value))
+
+  // A parcel stays just as it was packed, for the same taker, until the receipt ends it.
+  claim if (old self).is_receipt(from, message) {
+    @holdings.parcel is none
+  } else {
+    old @holdings.parcel is none or identical(@holdings.parcel, old @holdings.parcel)
+  }
+
+  // A free node does store a row that's in its range.
+  claim if message is :store(row) and old @role is :free and (old @holdings).serves(row.name) {
+    gains_row(old @holdings, @holdings, row)
   }
 
   // A parcel is taken at most once, however many copies arrive and however late.
