@@ -53,8 +53,8 @@ fn Node.on_parcel(edit self, giver: NodeId, move: Move, given: Shard) {
   if current != move { return }
   if stage is not :received {
     @holdings.accept(given)
-    @note_change()
     @role = :helping(move, :received)
+    @note_change()
     @announce()
   }
 

@@ -47,6 +47,8 @@ fn Node.send_requests(edit self) {
 }
 
 fn Node.enter(edit self, phase: Phase) {
+  proved require @holdings.parcel is none
+
   :leading(move, helpers, _) = @role else panic("only a leader's move has phases")
   @role = :leading(move, helpers, phase)
   @send_requests()
@@ -68,6 +70,8 @@ fn Node.on_held(edit self, move: Move, report: Report) {
 // Chooses again, now from loads that are exact and can't change. A move that goes ahead from here
 // is never given up.
 fn Node.decide(edit self, held: [Load]) {
+  proved require @role is :leading(_, _, :gathering(_))
+
   own = @load() else panic("a leader has a range")
   match policy.choose(@first_threshold, own, held) {
     some(:slide(neighbor, side, count)) => @hand_over(neighbor, side, count)
@@ -82,9 +86,11 @@ fn Node.on_vacated(edit self, move: Move) {
 }
 
 fn Node.hand_over(edit self, taker: NodeId, side: Side, count: Int) {
+  proved require @holdings.parcel is none
+
+  @enter(:handing_over)
   @holdings.give(taker, side, count)
   @note_change()
-  @enter(:handing_over)
   @send_parcel()
   @announce()
 }

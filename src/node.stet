@@ -4,7 +4,7 @@
 // A move has one leader. It holds the nodes that it needs, decides from their exact loads, sees the
 // rows across, and releases them. No timeout ever undoes a step, so a slow or crashed node can
 // delay a move but can't split it.
-part leading, helping
+part leading, helping, promises
 
 import ./board { Board }
 import ./holdings { Holdings, gains_row, gains_shard, has_same_contents, loses_nothing }
@@ -30,6 +30,19 @@ pub type Node {
   memory: Memory = Memory {},
 }
   claim if @role is :helping(move, _) { not @is_released_from(move) }
+  // A recruit has given up its whole range.
+  claim if @role is :helping(_, :vacating) { @holdings.shard is none }
+  // A node that has confirmed a parcel has none of its own on the way out.
+  claim if @role is :helping(_, :received) { @holdings.parcel is none }
+  // A leader has a range, and only a leader that's handing over has a range and a parcel at once.
+  claim if @role is :leading(_, _, _) { @holdings.shard is not none }
+  claim if @holdings.shard is not none and @holdings.parcel is not none {
+    @role is :leading(_, _, :handing_over)
+  }
+  // Each message that a step sends is true of the disk that the step leaves.
+  claim every method except [restart, take_outbox, send_to_peers, tell, send] {
+    @keeps_outbox_of(old self) and @is_truthful_from(old @memory.outbox.size)
+  }
   // Not even a crash makes a node forget that it has had a move's parcel.
   claim every pub method {
     every move: Move {
@@ -75,7 +88,9 @@ pub fn Node.new(
 
 // Starts the node, for the first time or after a crash.
 pub fn Node.restart(edit self) {
-  claim identical(@holdings, old @holdings)
+  // Everything that's on the disk stays as it is.
+  claim identical(self, Node { ..old self, memory: @memory })
+  claim @is_truthful_from(0)
 
   @memory = Memory {}
   @announce()
@@ -121,6 +136,17 @@ pub fn Node.receive(edit self, from: Address, message: Message) {
   claim if message is :move(move, :parcel(_)) {
     identical(@holdings, old @holdings)
       or (not (old self).is_past_parcel(move) and @is_past_parcel(move))
+  }
+
+  // It only comes to confirm a move's parcel by taking all of it, and then it keeps what it has.
+  claim if @role is :helping(move, :received) {
+    if old @role == @role {
+      identical(@holdings, old @holdings)
+    } else {
+      message is :move(sent_in, :parcel(given))
+        and sent_in == move
+        and gains_shard(old @holdings, @holdings, given.value)
+    }
   }
 
   // While a node takes part in a move, nothing but that move changes its range or its rows.
@@ -179,7 +205,12 @@ fn Node.on_received(edit self, taker: NodeId, move: Move) {
 }
 
 // Hands over the messages that the last step sent.
-pub fn Node.take_outbox(edit self) -> List<Envelope> { @memory.outbox.take() }
+pub fn Node.take_outbox(edit self) -> List<Envelope> {
+  claim identical(result, old @memory.outbox) and @memory.outbox.is_empty()
+  claim identical(self, Node { ..old self, memory: @memory })
+
+  @memory.outbox.take()
+}
 
 pub fn Node.load(self) -> Load? {
   @holdings.shard.map(kept => Load { node: @id, range: kept.range, rows: kept.rows.size })
@@ -235,6 +266,11 @@ fn Node.repeat_news(edit self) {
 }
 
 fn Node.send_to_peers(edit self, message: Message) {
+  claim @keeps_outbox_of(old self)
+  claim every at in (old @memory.outbox.size)..@memory.outbox.size {
+    @memory.outbox[at].from == :node(@id) and identical(@memory.outbox[at].message, message)
+  }
+
   for peer in 0..@node_count {
     if peer != @id { @send(:node(peer), message) }
   }

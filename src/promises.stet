@@ -1,0 +1,58 @@
+// What each message promises about its sender's disk. The claims on Node say that it's true.
+part of node
+
+spec fn Node.keeps_outbox_of(self, before: Node) -> Bool {
+  before.memory.outbox.size <= @memory.outbox.size and every at in 0..before.memory.outbox.size {
+    identical(@memory.outbox[at], before.memory.outbox[at])
+  }
+}
+
+spec fn Node.is_truthful_from(self, first: Int) -> Bool {
+  every at in first..@memory.outbox.size { @may_send(@memory.outbox[at]) }
+}
+
+spec fn Node.may_send(self, envelope: Envelope) -> Bool {
+  envelope.from == :node(@id) and match envelope.message {
+    :store(_) => false
+    :stored(name) => @holdings.stored(name) is not none
+    :news(report) => @is_described_by(report)
+    :hello => true
+    :move(move, step) => envelope.to is :node(peer) and @may_tell(peer, move, step)
+  }
+}
+
+spec fn Node.may_tell(self, peer: NodeId, move: Move, step: Step) -> Bool {
+  match step {
+    :hold => @role is :leading(led, helpers, :gathering(_)) and led == move and helpers.has(peer)
+    :held(report) => peer == move.leader and @role.move() == move and @is_described_by(report)
+    :refused => peer == move.leader and @role.move() is some(current) and current.outranks(move)
+    :vacate(heir) =>
+      @role is :leading(led, _, phase) and led == move and phase == :recruiting(peer, heir)
+    :vacated => peer == move.leader
+      and @role.move() == move
+      and @holdings.shard is none
+      and @holdings.parcel is none
+    :parcel(given) => @role.move() == move
+      and @holdings.parcel is some(parcel)
+      and parcel.to == peer
+      and identical(parcel.shard, given)
+    :received => @role == :helping(move, :received)
+    :release =>
+      @role is :leading(led, _, :releasing(_)) and led == move and @holdings.parcel is none
+    :released => peer == move.leader and @is_released_from(move)
+  }
+}
+
+// True if the report gives exactly the range and the number of rows that this node serves.
+spec fn Node.is_described_by(self, report: Report) -> Bool {
+  report.node == @id
+    and report.version == @version
+    and if @holdings.shard is some(kept) {
+      report.load is some(load)
+        and load.node == @id
+        and load.range == kept.range
+        and load.rows == kept.rows.size
+    } else {
+      report.load is none
+    }
+}
