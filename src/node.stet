@@ -43,6 +43,8 @@ pub type Node {
   claim every method except [restart, take_outbox, send_to_peers, tell, send] {
     @keeps_outbox_of(old self) and @is_truthful_from(old @memory.outbox.size)
   }
+  // No move's number is used twice, so an answer can't be taken for that of another move.
+  claim every pub method { @moves_led >= old @moves_led }
   // Not even a crash makes a node forget that it has had a move's parcel.
   claim every pub method {
     every move: Move {
@@ -99,6 +101,7 @@ pub fn Node.restart(edit self) {
 
 pub fn Node.tick(edit self) {
   claim identical(@holdings, old @holdings)
+  claim @role == old @role or @has_begun_move(old self)
 
   @repeat_news()
   @send_parcel()
@@ -154,6 +157,45 @@ pub fn Node.receive(edit self, from: Address, message: Message) {
     identical(@holdings, old @holdings) or (message is :move(move, _) and move == current)
   }
 
+  // A leader's list of loads starts empty, and grows only by an answer to that move's own hold.
+  claim if @role is :leading(move, _, :gathering(held)) and @role != old @role {
+    @has_begun_move(old self) or (old @role).is_answered(move, message, held)
+  }
+
+  // It starts recruiting only if the policy says so, of its own load and those answers.
+  claim if @role is :leading(move, _, :recruiting(recruit, heir)) and @role != old @role {
+    last policy.choose(first, own, held) returned plan
+      and plan == :recruit(recruit, heir)
+      and first == @first_threshold
+      and own == @load()
+      and (old @role).is_answered(move, message, held)
+      and policy.has_full_neighbors(first, own, held)
+  }
+
+  // A helper stays in a move until its leader releases it.
+  claim if old @role is :helping(current, _) {
+    @role is :helping(move, _) and move == current
+      or (message is :move(ended, :release)
+        and ended.leader == current.leader
+        and ended.number >= current.number)
+  }
+
+  // A leader never goes back to an earlier phase, and releases nobody between its choice and the
+  // receipt.
+  claim if old @role is :leading(current, helpers, phase) {
+    if @role is :leading(move, still_held, next) {
+      move == current and still_held == helpers and match phase {
+        :gathering(_) => true
+        :recruiting(_, _) => next == phase or next is :handing_over
+        :handing_over =>
+          next == phase or (next is :releasing(_) and (old self).is_receipt(from, message))
+        :releasing(_) => next is :releasing(_)
+      }
+    } else {
+      phase is :releasing(_)
+    }
+  }
+
   match message {
     :store(row) => @store(from, row)
     :news(report) => @hear(report)
@@ -172,6 +214,26 @@ pub spec fn Node.is_receipt(self, from: Address, message: Message) -> Bool {
     and @role.move() == move
     and @holdings.parcel is some(parcel)
     and from == :node(parcel.to)
+}
+
+// True if the node was free, and now leads a move with a new number and no answers.
+spec fn Node.has_begun_move(self, before: Node) -> Bool {
+  before.role is :free
+    and @role is :leading(move, _, :gathering(held))
+    and held.is_empty()
+    and move.leader == @id
+    and before.moves_led < move.number <= @moves_led
+}
+
+// True if this role is gathering for `move`, the message is a held node's answer in that move, and
+// `loads` are the earlier answers and this one.
+spec fn Role.is_answered(self, move: Move, message: Message, loads: [Load]) -> Bool {
+  self is :leading(current, _, :gathering(earlier))
+    and current == move
+    and message is :move(answered, :held(report))
+    and answered == move
+    and report.load is some(load)
+    and loads == earlier + [load]
 }
 
 pub spec fn Node.is_past_parcel(self, move: Move) -> Bool {

@@ -42,9 +42,7 @@ pub fn choose(first: Threshold, own: Load, others: [Load]) -> Plan? {
   }
 
   // A recruit is the last resort, and isn't chosen while a neighbor's load is unknown.
-  claim if result is some(:recruit(_, _)) {
-    knows_both_neighbors(own, others) and not has_light_neighbor(first, own, others)
-  }
+  claim if result is some(:recruit(_, _)) { has_full_neighbors(first, own, others) }
 
   // The recruit is distant and nearly empty, and its heir is beside it and lighter than this node.
   claim if result is some(:recruit(recruit, heir)) {
@@ -86,14 +84,22 @@ fn lightest_beside(range: Range, loads: [Load]) -> Load? {
   loads.filter(load => range.touches(load.range)).min_by(load => load.rows)
 }
 
-// A node at either end of the alphabet has no neighbor to know of there.
 fn knows_both_neighbors(own: Load, others: [Load]) -> Bool {
-  claim result
-    == ((own.range.low == "" or any other in others { other.range.high == own.range.low })
-      and (own.range.high is none or any other in others { own.range.high == other.range.low }))
+  claim result == has_both_neighbors(own, others)
 
   (own.range.low.is_empty() or others.any(other => other.range.is_followed_by(own.range)))
     and (own.range.high is none or others.any(other => own.range.is_followed_by(other.range)))
+}
+
+// True if `others` has both of this node's neighbors, and neither is light enough to help.
+pub spec fn has_full_neighbors(first: Threshold, own: Load, others: [Load]) -> Bool {
+  has_both_neighbors(own, others) and not has_light_neighbor(first, own, others)
+}
+
+// A node at either end of the alphabet has no neighbor to know of there.
+spec fn has_both_neighbors(own: Load, others: [Load]) -> Bool {
+  (own.range.low == "" or any other in others { other.range.high == own.range.low })
+    and (own.range.high is none or any other in others { own.range.high == other.range.low })
 }
 
 spec fn has_light_neighbor(first: Threshold, own: Load, others: [Load]) -> Bool {
