@@ -38,6 +38,18 @@ pub spec fn Holdings.stored(self, name: Text) -> Int? {
   if @parcel is some(given) { given.shard.rows.get(name) } else { none }
 }
 
+// True if the parcel has `count` rows, and lies at that side of the range that's still served.
+pub spec fn Holdings.has_packed(self, side: Side, count: Int) -> Bool {
+  @shard is some(kept)
+    and @parcel is some(given)
+    and given.shard.rows.size == count
+    and if side is :left {
+      given.shard.range.high == kept.range.low
+    } else {
+      kept.range.high == given.shard.range.low
+    }
+}
+
 pub spec fn has_same_contents(a: Holdings, b: Holdings) -> Bool {
   every name: Text {
     a.covers(name) == b.covers(name) and a.stored(name) == b.stored(name)
@@ -89,7 +101,7 @@ pub fn Holdings.insert(edit self, row: Row) {
 pub fn Holdings.give(edit self, to: NodeId, side: Side, count: Int) {
   require @parcel is none
 
-  claim has_same_contents(old self, self)
+  claim has_same_contents(old self, self) and @has_packed(side, count)
 
   edit kept = @shard else panic("only a node with a range gives rows away")
   part = kept.cut(side, count)

@@ -172,6 +172,39 @@ pub fn Node.receive(edit self, from: Address, message: Message) {
       and policy.has_full_neighbors(first, own, held)
   }
 
+  // A parcel is packed only for a slide that the policy chose, by a recruit for its heir, or for a
+  // recruit that has said that it has vacated.
+  claim if old @holdings.parcel is none and @holdings.parcel is some(parcel) {
+    message is :move(move, step) and @role.move() == move and match old @role {
+      :leading(_, _, :gathering(_)) => {
+        last policy.choose(first, own, held) returned plan
+          and plan is some(:slide(neighbor, side, count))
+          and first == @first_threshold
+          and own == (old self).load()
+          and (old @role).is_answered(move, message, held)
+          and parcel.to == neighbor
+          and @holdings.has_packed(side, count)
+      }
+      :helping(_, :waiting) =>
+        step is :vacate(heir) and parcel.to == heir and @role is :helping(_, :vacating)
+      :leading(_, _, :recruiting(recruit, _)) => {
+        step is :vacated
+          and parcel.to == recruit
+          and @holdings.has_packed(:right, (old @holdings).row_count() / 2)
+      }
+      else => false
+    }
+  }
+
+  // A recruit takes nothing until its old range has been given away and confirmed, and then has
+  // only the new one. If a parcel did come sooner, Holdings.accept would panic.
+  claim if old @role is :helping(_, :vacating) and @holdings.shard is some(kept) {
+    old @holdings.shard is none
+      and old @holdings.parcel is none
+      and message is :move(_, :parcel(given))
+      and identical(kept, given.value)
+  }
+
   // A helper stays in a move until its leader releases it.
   claim if old @role is :helping(current, _) {
     @role is :helping(move, _) and move == current

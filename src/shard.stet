@@ -37,15 +37,21 @@ pub fn Shard.cut(edit self, side: Side, count: Int) -> Shard {
   require 0 < count < @rows.size
 
   claim is_divided(old self, self, result)
+  claim result.rows.size == count and @rows.size == old @rows.size - count
   claim if side is :left {
     result.range.is_followed_by(@range)
   } else {
     @range.is_followed_by(result.range)
   }
 
-  boundary = @rows.keys()[if side is :left { count } else { @rows.size - count }]
+  rows_below = if side is :left { count } else { @rows.size - count }
+  boundary = @rows.keys()[rows_below]
+  proof @rows.is_ascending_when_valid()
+  proof sorted.ranges_resume_at_entry(@rows.entries(), rows_below)
   var lower = replace(edit @rows, sorted.SortedMap.new())
   upper = lower.split_off(boundary)
+  prove lower.size == rows_below
+  prove lower.size + upper.size == old @rows.size
 
   // allow(slow-guard): it compares two names, once for each cut.
   left = Shard { range: Range { low: @range.low, high: boundary }, rows: lower }
