@@ -19,12 +19,22 @@ pub type Plan =
 pub fn crossed(first: Threshold, rows: Size) -> Int? {
   claim (result is none) == (rows <= first)
   claim if result is some(threshold) { first <= threshold < rows <= 2 * threshold }
+  claim if result is some(threshold) { is_threshold(first, threshold) }
 
   if rows <= first { return none }
   var threshold: Int = first
-  while 2 * threshold < rows { threshold *= 2 }
+  while 2 * threshold < rows {
+    invariant is_threshold(first, threshold)
+
+    threshold *= 2
+  }
 
   threshold
+}
+
+// True of the first threshold, and of each double of a threshold.
+spec fn is_threshold(first: Threshold, rows: Int) -> Bool {
+  if rows <= first { rows == first } else { rows % 2 == 0 and is_threshold(first, rows / 2) }
 }
 
 // Chooses the move for the node that holds `own`, from what's known of the other nodes.
@@ -32,11 +42,12 @@ pub fn choose(first: Threshold, own: Load, others: [Load]) -> Plan? {
   // A node with a light neighbor always slides, and no other node does.
   claim (result is some(:slide(_, _, _))) == has_light_neighbor(first, own, others)
 
-  // A slide goes to a neighbor on the side that it names, and leaves the two within a row.
+  // A slide goes to a light neighbor on the side that it names, and leaves the two within a row.
   claim if result is some(:slide(neighbor, side, count)) {
     0 < count < own.rows and any other in others {
       other.node == neighbor
         and is_beside(own.range, side, other.range)
+        and fits_in_threshold(first, own, 2 * other.rows)
         and 0 <= (own.rows - count) - (other.rows + count) <= 1
     }
   }
@@ -44,14 +55,25 @@ pub fn choose(first: Threshold, own: Load, others: [Load]) -> Plan? {
   // A recruit is the last resort, and isn't chosen while a neighbor's load is unknown.
   claim if result is some(:recruit(_, _)) { has_full_neighbors(first, own, others) }
 
+  // Whatever the thresholds are, nobody is recruited beside a neighbor with a quarter of the rows.
+  claim if result is some(:recruit(_, _)) {
+    every other in others {
+      if other.range.touches(own.range) { 4 * other.rows > own.rows }
+    }
+  }
+
   // The recruit is distant and nearly empty, and its heir is beside it and lighter than this node.
   claim if result is some(:recruit(recruit, heir)) {
     any distant in others {
       distant.node == recruit
         and not distant.range.touches(own.range)
         and 4 * distant.rows < own.rows
+        and fits_in_threshold(first, own, 4 * distant.rows)
         and any next in others {
-          next.node == heir and next.range.touches(distant.range) and next.rows < own.rows
+          next.node == heir
+            and next.range.touches(distant.range)
+            and next.rows < own.rows
+            and fits_in_threshold(first, own, next.rows)
         }
     }
   }
@@ -107,6 +129,10 @@ spec fn has_light_neighbor(first: Threshold, own: Load, others: [Load]) -> Bool 
     (is_beside(own.range, :left, other.range) or is_beside(own.range, :right, other.range))
       and 2 * other.rows <= threshold
   }
+}
+
+spec fn fits_in_threshold(first: Threshold, own: Load, rows: Int) -> Bool {
+  crossed(first, own.rows) is some(threshold) and rows <= threshold
 }
 
 spec fn is_beside(range: Range, side: Side, other: Range) -> Bool {
