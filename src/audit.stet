@@ -31,8 +31,25 @@ fn shards_of(nodes: [Node]) -> List<read Shard> {
 // Each name is in exactly one shard's range, and the shards hold `row_count` rows between them.
 pub fn check_ranges(nodes: [Node], row_count: Int) {
   shards = shards_of(nodes)
+  check_coverage(shards)
+  found = shards.sum(shard => shard.rows.size)
+  if found < row_count { fail Violation.row_lost }
+  if found > row_count { fail Violation.row_invented }
+}
+
+// `shards` have to be in alphabetical order to pass.
+fn check_coverage(shards: [read Shard]) {
+  claim if succeeds {
+    every name: Text { shards.count(shard => shard.range.covers(name)) == 1 }
+  }
+
   var covered_to: Text? = ""
-  for shard in shards {
+  for at, shard in shards {
+    invariant every name: Text {
+      shards[..at].count(done => done.range.covers(name))
+        == if covered_to is some(limit) and name >= limit { 0 } else { 1 }
+    }
+
     end = covered_to else fail Violation.overlap
     if shard.range.low < end { fail Violation.overlap }
     if shard.range.low > end { fail Violation.gap }
@@ -40,9 +57,6 @@ pub fn check_ranges(nodes: [Node], row_count: Int) {
   }
 
   if covered_to is not none { fail Violation.gap }
-  found = shards.sum(shard => shard.rows.size)
-  if found < row_count { fail Violation.row_lost }
-  if found > row_count { fail Violation.row_invented }
 }
 
 // Each confirmed row is stored exactly once, and whatever is stored is a row that was sent.
@@ -61,6 +75,8 @@ pub fn check_rows(nodes: [Node], importer: Importer) {
 
 // True if `crowded` is above some threshold that `rows` would fit into `times` over.
 fn is_light(first: Threshold, crowded: Size, rows: Size, times: Int) -> Bool {
+  claim if crowded > first and 2 * rows * times <= crowded { result }
+
   var threshold: Int = first
   while threshold < crowded {
     if rows * times <= threshold { return true }
@@ -86,6 +102,13 @@ pub fn check_recruit(first: Threshold, loads: [Load], leader: NodeId) {
 
 // True if no node has a light neighbor, or a node to recruit. `loads` are in alphabetical order.
 pub fn is_balanced(first: Threshold, loads: [Load]) -> Bool {
+  // Then a node above the first threshold has less than 8 times the rows of any other.
+  claim if result {
+    every load in loads {
+      load.rows <= first or every other in loads { load.rows < 8 * other.rows }
+    }
+  }
+
   for index, load in loads {
     if has_light_neighbor(first, loads, index) { return false }
     if loads.any(other => is_light(first, load.rows, other.rows, 4)) { return false }
