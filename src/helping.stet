@@ -2,6 +2,11 @@
 part of node
 
 fn Node.on_hold(edit self, move: Move) {
+  // A move that isn't over gets an answer, unless it's waiting for one that doesn't outrank it.
+  claim @memory.outbox.size > old @memory.outbox.size
+    or @is_released_from(move)
+    or (@role.move() is some(current) and current != move and not current.outranks(move))
+
   // A late copy of a request mustn't reopen a move, or a late copy of its parcel would be taken
   // too.
   if @is_released_from(move) { return }

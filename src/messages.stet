@@ -24,6 +24,14 @@ pub data Move { leader: NodeId, number: Size, rows: Size }
 // circle of moves can wait for each other.
 pub fn Move.outranks(self, other: Move) -> Bool { (@rows, @leader) > (other.rows, other.leader) }
 
+// Of two leaders' moves exactly one outranks the other, and no circle of moves outrank each other.
+pub proof fn moves_are_ranked(a: Move, b: Move, c: Move) {
+  claim if a.leader != b.leader { a.outranks(b) != b.outranks(a) }
+  claim not a.outranks(a)
+  claim if a.outranks(b) and b.outranks(c) { a.outranks(c) }
+  claim if a.rows > b.rows { a.outranks(b) }
+}
+
 // Each request is repeated until it's answered.
 pub type Step =
   | hold  // Keep your rows as they are, and help no other move.

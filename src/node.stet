@@ -255,6 +255,7 @@ spec fn Node.has_begun_move(self, before: Node) -> Bool {
     and @role is :leading(move, _, :gathering(held))
     and held.is_empty()
     and move.leader == @id
+    and move.rows == @holdings.row_count()
     and before.moves_led < move.number <= @moves_led
 }
 

@@ -247,3 +247,18 @@ test "a leader that crashes after every step still finishes its move" {
 
   expect bench.layout() == "..a10=10 b..c=9 c..=9 a10..b=10" and bench.nodes[0].role is :free
 }
+
+fn Bench.ask_to_hold(edit self, id: NodeId, move: Move) {
+  @deliver(Envelope { from: :node(move.leader), to: :node(id), message: :move(move, :hold) })
+}
+
+test "a leader that finishes its move goes straight to the most crowded of those that wait" {
+  var bench = Bench([12, 0, 0, 0])
+  bench.tick(0)
+  waiting = [Move { leader: 2, number: 1, rows: 40 }, Move { leader: 3, number: 1, rows: 30 }]
+  first = each(0, 1)
+  bench.ask_to_hold(0, waiting[first])
+  bench.ask_to_hold(0, waiting[1 - first])
+  bench.deliver_all()
+  expect bench.nodes[0].role == :helping(waiting[0], :waiting)
+}
