@@ -43,6 +43,10 @@ pub type Node {
   claim every method except [restart, take_outbox, send_to_peers, tell, send] {
     @keeps_outbox_of(old self) and @is_truthful_from(old @memory.outbox.size)
   }
+  // A new load has a higher version, so nobody mistakes its news for old news.
+  claim every pub method {
+    @version > old @version or (@version == old @version and @load() == (old self).load())
+  }
   // No move's number is used twice, so an answer can't be taken for that of another move.
   claim every pub method { @moves_led >= old @moves_led }
   // Not even a crash makes a node forget that it has had a move's parcel.
@@ -260,7 +264,7 @@ spec fn Node.has_begun_move(self, before: Node) -> Bool {
 }
 
 // True if this role is gathering for `move`, the message is a held node's answer in that move, and
-// `loads` are the earlier answers and this one.
+// `loads` are the earlier answers and this one, which isn't a repeat.
 spec fn Role.is_answered(self, move: Move, message: Message, loads: [Load]) -> Bool {
   self is :leading(current, _, :gathering(earlier))
     and current == move
@@ -268,6 +272,7 @@ spec fn Role.is_answered(self, move: Move, message: Message, loads: [Load]) -> B
     and answered == move
     and report.load is some(load)
     and loads == earlier + [load]
+    and every other in earlier { other.node != report.node }
 }
 
 pub spec fn Node.is_past_parcel(self, move: Move) -> Bool {

@@ -262,3 +262,12 @@ test "a leader that finishes its move goes straight to the most crowded of those
   bench.deliver_all()
   expect bench.nodes[0].role == :helping(waiting[0], :waiting)
 }
+
+test "a leader learns from the answers, and doesn't try the same stale move again" {
+  var bench = Bench([12, 4])
+  expect bench.store(1, "bo")
+  bench.tick(0)
+  bench.deliver_all()
+  bench.tick(0)
+  expect bench.nodes[0].heard_rows(1) == 5 and bench.nodes[0].moves_led == 1
+}

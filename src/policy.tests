@@ -42,6 +42,7 @@ test "nothing moves when no node is light enough" {
 }
 
 test "a recruit's rows aren't pushed onto a crowded heir" {
+  expect choice_of(0, [17, 9, 16, 4]) == :recruit(3, 2)
   expect choice_of(0, [17, 9, 17, 4]) is none
   expect choice_of(2, [17, 9, 17, 4]) == :slide(3, :right, 6)
 }
