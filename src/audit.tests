@@ -57,3 +57,16 @@ test "balance means that no move is due" {
   expect is_balanced(8, loads_of([8, 0])) and is_balanced(8, loads_of([32, 9, 5]))
   expect not is_balanced(8, loads_of([9, 4])) and not is_balanced(8, loads_of([17, 9, 5, 4]))
 }
+
+test "every confirmed row is looked for, and a row that hasn't been sent mustn't be there" {
+  rows = List.filled_by(70, number => row("n{number}", number))
+  var importer = Importer(rows)
+  importer.tick()
+  for sent in rows[..3] { importer.receive(:stored(sent.name)) }
+  check_rows([node_with("", "", rows[..67])], importer)
+  expect check_rows([node_with("", "", rows[..68])], importer) fails :row_invented
+
+  missing = each(0..3)
+  others = rows[..67].filter(kept => kept.number != missing)
+  expect check_rows([node_with("", "", others)], importer) fails :row_lost
+}

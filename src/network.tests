@@ -23,5 +23,5 @@ test "the counts describe what arrived" {
   (delays, traffic) = arrivals(Faults { loss: 30, repeat: 20, late: 10 })
   expect delays.size == traffic.sent - traffic.lost + traffic.repeated
   expect delays.count(delay => delay > 10ms) == traffic.late
-  expect 250 < traffic.lost < 350
+  expect 250 < traffic.lost < 350 and 110 < traffic.repeated < 170 and 60 < traffic.late < 110
 }

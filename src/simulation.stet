@@ -57,6 +57,11 @@ pub fn run(settings: Settings) -> Outcome {
     last Cluster.audit(audited) returned _ and identical(audited, result.cluster)
   }
 
+  // A settled run is audited after its last late messages have arrived.
+  claim before Cluster.audit(_) {
+    Simulation.run_until_settled returned false or Simulation.deliver_stragglers returned _
+  }
+
   // No check's failure is swallowed on the way.
   claim if succeeds {
     audit.check_ranges never failed

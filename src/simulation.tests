@@ -220,3 +220,19 @@ test "the names follow the seed, the letters and the skew, and not the faults" {
   expect imported_rows(Settings { ..stormy(), faults: Faults {}, crash: 0 }) == rows
   expect imported_rows(Settings { ..stormy(), seed: 2 }) != rows
 }
+
+test "confirmed rows renew the patience" {
+  calm = Settings { ..stormy(), nodes: 1, rows: 2000, faults: Faults { loss: 20 }, crash: 0 }
+  outcome = run(Settings { ..calm, patience: 200ms })
+  expect outcome.is_settled and outcome.elapsed > 400ms
+}
+
+test "packed parcels renew the patience too, after the last row is confirmed" {
+  var simulation = Simulation(Settings { ..stormy(), rows: 0, faults: Faults {}, crash: 0 })
+  for number in 0..400 {
+    row = Row { name: "a{number}", number }
+    simulation.deliver(Envelope { from: :importer, to: :node(0), message: :store(row) })
+  }
+
+  expect simulation.run_until_settled(150ms) and simulation.timeline.now > 300ms
+}
