@@ -271,3 +271,16 @@ test "a leader learns from the answers, and doesn't try the same stale move agai
   bench.tick(0)
   expect bench.nodes[0].heard_rows(1) == 5 and bench.nodes[0].moves_led == 1
 }
+
+test "a node that's offered a row outside its range says what its range is" {
+  var bench = Bench([0, 0])
+  expect not bench.store(0, "bo")
+  expect bench.mail.any(envelope => envelope.to is :importer and envelope.message is :news(_))
+}
+
+test "a recruit tells the others as soon as it has given its range away" {
+  var bench = Bench([9, 20, 9, 3, 5])
+  bench.tick(1)
+  _ = bench.intercept(step => step is :vacated)
+  expect bench.nodes[0].heard_rows(3) is none
+}
