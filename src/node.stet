@@ -30,6 +30,8 @@ pub type Node {
   memory: Memory = Memory {},
 }
   claim if @role is :helping(move, _) { not @is_released_from(move) }
+  // A node only leads its own latest move.
+  claim if @role is :leading(move, _, _) { move.leader == @id and move.number == @moves_led }
   // A recruit has given up its whole range.
   claim if @role is :helping(_, :vacating) { @holdings.shard is none }
   // A node that has confirmed a parcel has none of its own on the way out.
@@ -254,7 +256,7 @@ pub spec fn Node.is_receipt(self, from: Address, message: Message) -> Bool {
 }
 
 // True if the node was free, and now leads a move with a new number and no answers.
-spec fn Node.has_begun_move(self, before: Node) -> Bool {
+pub spec fn Node.has_begun_move(self, before: Node) -> Bool {
   before.role is :free
     and @role is :leading(move, _, :gathering(held))
     and held.is_empty()
@@ -265,7 +267,7 @@ spec fn Node.has_begun_move(self, before: Node) -> Bool {
 
 // True if this role is gathering for `move`, the message is a held node's answer in that move, and
 // `loads` are the earlier answers and this one, which isn't a repeat.
-spec fn Role.is_answered(self, move: Move, message: Message, loads: [Load]) -> Bool {
+pub spec fn Role.is_answered(self, move: Move, message: Message, loads: [Load]) -> Bool {
   self is :leading(current, _, :gathering(earlier))
     and current == move
     and message is :move(answered, :held(report))
@@ -307,7 +309,7 @@ fn Node.on_received(edit self, taker: NodeId, move: Move) {
 
 // Hands over the messages that the last step sent.
 pub fn Node.take_outbox(edit self) -> List<Envelope> {
-  claim identical(result, old @memory.outbox) and @memory.outbox.is_empty()
+  claim identical(result, (old self).outbox()) and @outbox().is_empty()
   claim identical(self, Node { ..old self, memory: @memory })
 
   @memory.outbox.take()

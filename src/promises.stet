@@ -1,6 +1,8 @@
 // What each message promises about its sender's disk. The claims on Node say that it's true.
 part of node
 
+pub spec fn Node.outbox(self) -> [Envelope] { @memory.outbox }
+
 spec fn Node.keeps_outbox_of(self, before: Node) -> Bool {
   before.memory.outbox.size <= @memory.outbox.size and every at in 0..before.memory.outbox.size {
     identical(@memory.outbox[at], before.memory.outbox[at])
@@ -11,7 +13,7 @@ spec fn Node.is_truthful_from(self, first: Int) -> Bool {
   every at in first..@memory.outbox.size { @may_send(@memory.outbox[at]) }
 }
 
-spec fn Node.may_send(self, envelope: Envelope) -> Bool {
+pub spec fn Node.may_send(self, envelope: Envelope) -> Bool {
   envelope.from == :node(@id) and match envelope.message {
     :store(_) => false
     :stored(name) => @holdings.stored(name) is not none
