@@ -5,15 +5,34 @@ import ../messages { Envelope }
 import ../node { Node }
 import ../policy { NodeId, Threshold }
 import ../ranges { Range }
+import ./homes { has_one_home, has_row, is_served_once, keeps_row }
 import ./moves { are_in_step, is_backed, is_fair_step }
 import ./steps { Event }
 
 pub type World { pub readonly nodes: List<Node>, pub readonly sent: List<Envelope> = [] }
+  // Every name has exactly one home, even in the middle of any number of moves.
+  claim every name: Text { has_one_home(@nodes, name) }
+  // Once no move is under way, each node has a range, and exactly one node serves each name.
+  claim if every node in @nodes { node.role is :free } {
+    (every node in @nodes { node.holdings.shard is not none })
+      and every name: Text { is_served_once(@nodes, name) }
+  }
+  // A row that has been confirmed is at its name's home for good.
+  claim every envelope in @sent {
+    envelope.message is not :stored(name) or has_row(@nodes, name)
+  }
   // These are what the proof remembers from one step to the next.
   claim are_in_step(@nodes) and every envelope in @sent { is_backed(@nodes, envelope) }
   claim every node in @nodes { node.outbox().is_empty() }
 
 pub fn World.new(ranges: [Range], first: Threshold) -> World {
+  // The first ranges have no gap and no overlap.
+  proved require every name: Text {
+    any home in 0..ranges.size {
+      every id in 0..ranges.size { ranges[id].covers(name) == (id == home) }
+    }
+  }
+
   World { nodes: List.filled_by(ranges.size, id => Node(id, ranges.size, first, ranges[id])) }
 }
 
@@ -27,6 +46,9 @@ pub fn World.step(edit self, id: NodeId, event: Event) {
     }
   }
 
+  // No row is lost, changed or made up.
+  claim every name: Text { keeps_row(old @nodes, @nodes, event, name) }
+
   spec before = @nodes
   outbox = steps.take_step(edit @nodes[id], event)
   prove is_fair_step(before, @nodes, id, event)
@@ -37,6 +59,12 @@ pub fn World.step(edit self, id: NodeId, event: Event) {
 
   prove every envelope in outbox { is_backed(@nodes, envelope) } by {
     moves.starts_backed(@nodes, id, envelope)
+  }
+
+  prove every name: Text {
+    has_one_home(@nodes, name) and keeps_row(before, @nodes, event, name)
+  } by {
+    homes.keeps_home_and_row(before, @nodes, id, event, name)
   }
 
   @sent.append(outbox)
