@@ -18,7 +18,7 @@ pub type NodeCount = Int where it >= 1
 pub type Node {
   pub readonly id: NodeId,
   node_count: NodeCount,
-  first_threshold: Threshold,
+  pub readonly first_threshold: Threshold,
 
   // These are on the disk, and survive a crash.
   pub readonly holdings: Holdings,

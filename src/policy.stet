@@ -124,7 +124,7 @@ spec fn has_both_neighbors(own: Load, others: [Load]) -> Bool {
     and (own.range.high is none or any other in others { own.range.high == other.range.low })
 }
 
-spec fn has_light_neighbor(first: Threshold, own: Load, others: [Load]) -> Bool {
+pub spec fn has_light_neighbor(first: Threshold, own: Load, others: [Load]) -> Bool {
   crossed(first, own.rows) is some(threshold) and any other in others {
     (is_beside(own.range, :left, other.range) or is_beside(own.range, :right, other.range))
       and 2 * other.rows <= threshold

@@ -2,7 +2,7 @@
 // true. A message may arrive at any later time, so what it promises has to stay true for good.
 import ../messages { Envelope, Move, Step }
 import ../node { Node, Phase }
-import ../policy { NodeId }
+import ../policy { Load, NodeId }
 import ./steps { Event, is_step }
 
 pub spec fn are_in_step(nodes: [Node]) -> Bool {
@@ -15,11 +15,19 @@ spec fn is_in_step(nodes: [Node], id: Int) -> Bool {
   node.id == id
     and (every move: Move { not node.is_released_from(move) or has_ended(nodes, move) })
     and match node.role {
+      :leading(move, _, :gathering(held)) => {
+        has_range_alone and every load in held { is_held(nodes, move, load) }
+      }
       :leading(_, _, :handing_over) => node.holdings.parcel is not none
       :helping(move, :vacating) => is_awaited_recruit(nodes, node, move)
       :helping(move, :received) => has_range_alone and is_under_way(nodes, move)
       else => has_range_alone
     }
+}
+
+// The node that this load describes is part of the move, and has exactly that load.
+pub spec fn is_held(nodes: [Node], move: Move, load: Load) -> Bool {
+  nodes.get(load.node) is some(node) and node.role.move() == move and node.load() == load
 }
 
 // The leader is waiting for this recruit to vacate, or it has vacated and has a parcel coming.
@@ -49,6 +57,9 @@ pub spec fn is_step_backed(
 ) -> Bool {
   sender = nodes.get(from) else return false
   match step {
+    :held(report) => {
+      has_decided(nodes, move) or report.load is not some(load) or is_held(nodes, move, load)
+    }
     :vacate(_) => {
       (phase_of(nodes, move) is some(:recruiting(recruit, _)) and recruit == to)
         or is_past_parcel(nodes, to, move)
@@ -68,7 +79,7 @@ pub spec fn is_step_backed(
     }
     :received => sender.is_past_parcel(move)
     :release => has_ended(nodes, move)
-    :hold | :held(_) | :refused | :released => true
+    :hold | :refused | :released => true
   }
 }
 

@@ -2,6 +2,7 @@
 import ../holdings { Holdings, gains_row, gains_shard, has_same_contents }
 import ../messages { Address, Envelope, Message, Move }
 import ../node { Node, Phase, Stage }
+import ../policy
 
 pub type Event = arrival(from: Address, Message) | tick | restart
 
@@ -23,6 +24,7 @@ pub fn take_step(edit node: Node, event: Event) -> List<Envelope> {
 
 pub spec fn is_step(before: Node, after: Node, event: Event) -> Bool {
   after.id == before.id
+    and after.first_threshold == before.first_threshold
     and after.moves_led >= before.moves_led
     and every move: Move {
       after.is_released_from(move) == (before.is_released_from(move) or event.releases(move))
@@ -76,7 +78,20 @@ spec fn is_leader_step(before: Node, after: Node, event: Event, move: Move, phas
 
   current == move and match (phase, next) {
     (:gathering(_), :handing_over) => packs(was, now)
-    (:gathering(_), _) | (:releasing(_), :releasing(_)) => identical(now, was)
+    (:gathering(_), :gathering(held)) => {
+      identical(now, was)
+        and event is :arrival(_, message)
+        and before.role.is_answered(move, message, held)
+    }
+    (:gathering(earlier), :recruiting(_, _)) => {
+      identical(now, was)
+        and event is :arrival(_, :move(sent_in, :held(report)))
+        and sent_in == move
+        and report.load is some(load)
+        and after.load() is some(own)
+        and policy.has_full_neighbors(after.first_threshold, own, earlier + [load])
+    }
+    (:gathering(_) | :releasing(_), :releasing(_)) => identical(now, was)
     (:recruiting(recruit, _), :handing_over) => {
       event is :arrival(_, :move(sent_in, :vacated))
         and sent_in == move

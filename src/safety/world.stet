@@ -7,6 +7,7 @@ import ../policy { NodeId, Threshold }
 import ../ranges { Range }
 import ./homes { has_one_home, has_row, is_served_once, keeps_row }
 import ./moves { are_in_step, is_backed, is_fair_step }
+import ./neighbors { could_help }
 import ./steps { Event }
 
 pub type World { pub readonly nodes: List<Node>, pub readonly sent: List<Envelope> = [] }
@@ -49,6 +50,22 @@ pub fn World.step(edit self, id: NodeId, event: Event) {
   // No row is lost, changed or made up.
   claim every name: Text { keeps_row(old @nodes, @nodes, event, name) }
 
+  // A node only starts recruiting when neither of its real neighbors is light enough to help.
+  claim if @nodes[id].role is :leading(_, _, :recruiting(_, _))
+      and @nodes[id].role != old @nodes[id].role {
+    @nodes[id].load() is some(own)
+      and every node in @nodes { not could_help(node, @nodes[id].first_threshold, own) }
+  }
+
+  // It only packs a range for its recruit when the recruit has nothing left of its old one.
+  claim if old @nodes[id].role is :leading(_, _, :recruiting(recruit, _))
+      and @nodes[id].holdings.parcel is some(parcel) {
+    parcel.to == recruit
+      and @nodes.get(recruit) is some(taker)
+      and taker.holdings.shard is none
+      and taker.holdings.parcel is none
+  }
+
   spec before = @nodes
   outbox = steps.take_step(edit @nodes[id], event)
   prove is_fair_step(before, @nodes, id, event)
@@ -65,6 +82,17 @@ pub fn World.step(edit self, id: NodeId, event: Event) {
     has_one_home(@nodes, name) and keeps_row(before, @nodes, event, name)
   } by {
     homes.keeps_home_and_row(before, @nodes, id, event, name)
+  }
+
+  proof if before[id].role is :leading(move, _, :gathering(earlier))
+      and @nodes[id].role is :leading(_, _, :recruiting(_, _))
+      and @nodes[id].load() is some(own)
+      and event is :arrival(_, :move(_, :held(report)))
+      and report.load is some(load) {
+    first = @nodes[id].first_threshold
+    prove every other in 0..before.size { not could_help(before[other], first, own) } by {
+      neighbors.none_is_missed(before, first, own, move, earlier + [load], other)
+    }
   }
 
   @sent.append(outbox)
