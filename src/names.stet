@@ -58,6 +58,13 @@ test "the alphabet is divided evenly, among any number of nodes" {
   for index in 1..many.size { expect many[index - 1].is_followed_by(many[index]) }
 }
 
+// The proof of the whole cluster takes this for granted.
+test "the first ranges have no gap and no overlap" (more_nodes: u16) {
+  ranges = even_ranges(1 + more_nodes % 2000)
+  expect ranges[0].low == "" and ranges[ranges.size - 1].high is none
+  for index in 1..ranges.size { expect ranges[index - 1].is_followed_by(ranges[index]) }
+}
+
 test "names pile up under each hot letter in turn" {
   var rng = random.new(1)
   expect make_rows(edit rng, 100, "q", 100).all(row => row.name.starts_with("q"))
