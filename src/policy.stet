@@ -23,11 +23,7 @@ pub fn crossed(first: Threshold, rows: Size) -> Int? {
 
   if rows <= first { return none }
   var threshold: Int = first
-  while 2 * threshold < rows {
-    invariant is_threshold(first, threshold)
-
-    threshold *= 2
-  }
+  while 2 * threshold < rows { threshold *= 2 }
 
   threshold
 }

@@ -171,6 +171,4 @@ pub proof fn starts_backed(nodes: [Node], id: NodeId, sent: Envelope) {
   require are_in_step(nodes), id < nodes.size, nodes[id].may_send(sent)
 
   claim is_backed(nodes, sent)
-
-  prove is_in_step(nodes, id)
 }

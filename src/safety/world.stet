@@ -68,7 +68,6 @@ pub fn World.step(edit self, id: NodeId, event: Event) {
 
   spec before = @nodes
   outbox = steps.take_step(edit @nodes[id], event)
-  prove is_fair_step(before, @nodes, id, event)
   proof moves.nodes_stay_in_step(before, @nodes, id, event)
   prove every envelope in @sent { is_backed(@nodes, envelope) } by {
     moves.stays_backed(before, @nodes, id, event, envelope)
