@@ -60,24 +60,50 @@ node, the more crowded node's move waits, and the other gives up.
 |-|-|
 | policy | which move to make |
 | node, leading, helping, messages, board | the rules that each node follows |
+| promises | what each message promises about its sender's disk |
 | ranges, shard, holdings | what a node has on its disk |
 | simulation, network, timeline, importer, names | the simulated world |
 | cluster, audit | the checks that watch all of the nodes at once |
 | main, summary | the command |
+| safety/ | the proof for a whole cluster, whose claims are in world.stet |
 
 ## What's proved, checked and tested
-**Proved,** of one node, whatever messages it gets. These cover steps that don't panic.
+**Proved of a whole cluster,** with any number of nodes, whatever messages are lost, repeated or late,
+and whenever nodes restart.
+- Every name has exactly one home: a node that serves it, or a parcel that hasn't been taken yet. When
+  no move is under way, each node has one range, and exactly one node serves each name.
+- No step loses, changes or makes up the row at a name's home, and a confirmed row stays there.
+- When a node starts recruiting, neither of its real neighbors is light enough to help.
+- A range is only packed for a recruit that has nothing left of its old one, even in a parcel.
+
+**Proved of one node,** whatever messages it gets, even forged ones.
 - It serves at most one range, and the rows that it serves are inside that range.
 - Cutting a range in two, or joining two, leaves each name and each row in exactly one place.
 - It keeps every row and every part of its range, either served or in a parcel, until the taker
-  confirms that parcel. Then it drops only the parcel. A restart changes none of them.
-- It takes at most one parcel for each move, however many copies arrive.
-- While it's part of a move, nothing else changes its range or its rows.
-- Going by the loads that it's given, the policy always slides if a neighbor is light enough, and
-  never recruits then, or while a neighbor's load is unknown. The number of rows that it
-  picks for a slide would leave the two within a row of each other.
+  confirms that parcel. Then it drops only the parcel. A restart changes nothing on its disk.
+- It gains nothing but the row or the parcel that it was sent. It takes at most one parcel for each
+  move, and takes that whole. A free node does store a row that's in its range.
+- What it sends is true of its disk. It only confirms a row that it has stored, or a move whose parcel
+  it has taken. Its news and answers give its exact load, and a new load has a higher version.
+- While it's part of a move, nothing else changes its range or its rows, and a helper stays in the
+  move until it's released.
+- It only slides or recruits as the policy says, from its own load and the answers of the nodes that it
+  holds. A slide takes just the number of rows that the policy picked, and a recruit gets the upper half.
+- Thresholds double. Going by the loads that it's given, the policy always slides if a neighbor is light
+  enough, to such a neighbor, and leaves the two within a row of each other. It never recruits then, or
+  while a neighbor's load is unknown, and it only recruits a distant node that's light enough.
+- Moves are ranked in one order, and a move is never left waiting for one that outranks it.
 
-That these add up to the spec's rules for the whole cluster isn't proved.
+**Proved of the command.** It only prints a summary of a cluster that has passed the final audit. If
+any of the audit's checks fails, it exits with 3.
+
+**Where the proofs stop.**
+- They cover steps that don't panic. A node panics if it's told to take a parcel that doesn't touch its
+  range, or while it has one of its own. That no real run panics is only tested.
+- The cluster's proof runs the real nodes, in a small driver of its own and not in the simulation. It
+  takes for granted that the first ranges have no gap or overlap, and that no step of a move is forged.
+  That the simulation keeps to this is only tested.
+- A node's disk is a part of its memory that a restart leaves alone, so no step is ever half saved.
 
 **Checked in every run,** by an audit that sees all of the nodes' disks.
 - After each step that moves rows, the ranges and the undelivered parcels cover all names with no gap
@@ -86,7 +112,11 @@ That these add up to the spec's rules for the whole cluster isn't proved.
 - At the end, each confirmed row is stored exactly once and unchanged, and nothing else is there but
   rows that were sent. A run only counts as settled if no move is due.
 
-**Only tested:** that the moves always finish, that the thresholds double, that a cut takes as many
-rows as the policy picked, that a recruit's old range is confirmed before it gets a new one, and the
-report's figures. The tests lose a message and crash a node at each point of a move, replay old
-messages in any order, and run generated simulations.
+It's proved that ranges which pass the audit cover each name once, and that loads which it calls
+balanced are within the factor of 8. The rest of the audit is tested, with forged messages that break
+its rules.
+
+**Only tested:** that the moves always finish, that the policy recruits when it can, that crashes and
+message faults do their harm, that each option takes effect, and the report's figures. The tests lose a
+message and crash a node at each point of a move, replay old messages in any order, count the rows
+moved a second time from the messages, and run generated simulations.
