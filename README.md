@@ -92,7 +92,8 @@ and whenever nodes restart.
 - Thresholds double. Going by the loads that it's given, the policy always slides if a neighbor is light
   enough, to such a neighbor, and leaves the two within a row of each other. It never recruits then, or
   while a neighbor's load is unknown, and it only recruits a distant node that's light enough.
-- Moves are ranked in one order, and a move is never left waiting for one that outranks it.
+- Moves are ranked in one order. Its rule for a request to hold never leaves a move waiting for one that
+  outranks it. That this keeps the moves from blocking each other for good is only tested.
 
 **Proved of the command.** It only prints a summary of a cluster that has passed the final audit. If
 any of the audit's checks fails, it exits with 3.
