@@ -113,9 +113,10 @@ any of the audit's checks fails, it exits with 3.
 - At the end, each confirmed row is stored exactly once and unchanged, and nothing else is there but
   rows that were sent. A run only counts as settled if no move is due.
 
-It's proved that ranges which pass the audit cover each name once, and that loads which it calls
-balanced are within the factor of 8. The rest of the audit is tested, with forged messages that break
-its rules.
+It's proved that the final audit checks both the ranges and the rows, that the ranges which it found
+only pass if they cover each name once, and that loads which it calls balanced are within the factor
+of 8. Finding the ranges on the disks, and the rest of the audit, are only tested, with forged messages
+that break its rules.
 
 **Only tested:** that the moves always finish, that the policy recruits when it can, that crashes and
 message faults do their harm, that each option takes effect, and the report's figures. The tests lose a

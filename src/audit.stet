@@ -30,6 +30,12 @@ fn shards_of(nodes: [Node]) -> List<read Shard> {
 
 // Each name is in exactly one shard's range, and the shards hold `row_count` rows between them.
 pub fn check_ranges(nodes: [Node], row_count: Int) {
+  claim if succeeds {
+    shards_of(nodes).sum(shard => shard.rows.size) == row_count and every name: Text {
+      shards_of(nodes).count(shard => shard.range.covers(name)) == 1
+    }
+  }
+
   shards = shards_of(nodes)
   check_coverage(shards)
   found = shards.sum(shard => shard.rows.size)

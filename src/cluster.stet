@@ -112,6 +112,19 @@ pub fn Cluster.is_settled(self) -> Bool {
 
 // Checks the ranges, and each row by name.
 pub fn Cluster.audit(self) {
+  // Neither check is skipped, and each is made of the whole cluster.
+  claim if succeeds {
+    last audit.check_ranges(nodes, row_count) returned _
+      and identical(nodes, @nodes)
+      and row_count == @stored_rows
+  }
+
+  claim if succeeds {
+    last audit.check_rows(nodes, client) returned _
+      and identical(nodes, @nodes)
+      and identical(client, @importer)
+  }
+
   audit.check_ranges(@nodes, @stored_rows)
   audit.check_rows(@nodes, @importer)
 }
