@@ -51,6 +51,15 @@ pub type Node {
   }
   // No move's number is used twice, so an answer can't be taken for that of another move.
   claim every pub method { @moves_led >= old @moves_led }
+  // Only a message takes a node through a move, so the cluster's proof covers any other method as
+  // it does a tick. One that gave a move up after a timeout would be refused here.
+  claim every pub method except [receive] {
+    identical(@holdings, old @holdings)
+      and identical(@last_released, old @last_released)
+      and @id == old @id
+      and @first_threshold == old @first_threshold
+      and (@role == old @role or @has_begun_move(old self))
+  }
   // Not even a crash makes a node forget that it has had a move's parcel.
   claim every pub method {
     every move: Move {
