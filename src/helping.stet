@@ -2,8 +2,10 @@
 part of node
 
 fn Node.on_hold(edit self, move: Move) {
-  // A move that isn't over gets an answer, unless it's waiting for one that doesn't outrank it.
-  claim @memory.outbox.size > old @memory.outbox.size
+  // A move that isn't over is told yes or no, unless it's waiting for one that doesn't outrank it.
+  claim (@memory.outbox.size > old @memory.outbox.size
+      and @memory.outbox.last()?.message is some(:move(answered, :held(_) | :refused))
+      and answered == move)
     or @is_released_from(move)
     or (@role.move() is some(current) and current != move and not current.outranks(move))
 
