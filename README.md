@@ -91,7 +91,9 @@ and whenever nodes restart.
   holds. A slide takes just the number of rows that the policy picked, and a recruit gets the upper half.
 - Thresholds double. Going by the loads that it's given, the policy always slides if a neighbor is light
   enough, to such a neighbor, and leaves the two within a row of each other. It never recruits then, or
-  while a neighbor's load is unknown, and it only recruits a distant node that's light enough.
+  while a neighbor's load is unknown, and it only recruits a distant node that's light enough. With
+  both neighbors full, it does recruit if there's such a node, unless the lightest one has no known
+  neighbor with at most T rows to be its heir.
 - Moves are ranked in one order. Its rule for a request to hold never leaves a move waiting for one that
   outranks it. That this keeps the moves from blocking each other for good is only tested.
 
@@ -118,7 +120,7 @@ only pass if they cover each name once, and that loads which it calls balanced a
 of 8. Finding the ranges on the disks, and the rest of the audit, are only tested, with forged messages
 that break its rules.
 
-**Only tested:** that the moves always finish, that the policy recruits when it can, that crashes and
-message faults do their harm, that each option takes effect, and the report's figures. The tests lose a
-message and crash a node at each point of a move, replay old messages in any order, count the rows
-moved a second time from the messages, and run generated simulations.
+**Only tested:** that a node starts a move when one is due, that the moves always finish, that crashes
+and message faults do their harm, that each option takes effect, and the report's figures. The tests
+lose a message and crash a node at each point of a move, replay old messages in any order, count the
+rows moved a second time from the messages, and run generated simulations.

@@ -51,6 +51,16 @@ pub fn choose(first: Threshold, own: Load, others: [Load]) -> Plan? {
   // A recruit is the last resort, and isn't chosen while a neighbor's load is unknown.
   claim if result is some(:recruit(_, _)) { has_full_neighbors(first, own, others) }
 
+  // With both neighbors full, a light node is recruited, unless the lightest one has no heir.
+  claim if has_full_neighbors(first, own, others)
+      and any other in others { fits_in_threshold(first, own, 4 * other.rows) } {
+    result is some(:recruit(_, _)) or any lightest in others {
+      (every other in others { lightest.rows <= other.rows }) and every next in others {
+        if next.range.touches(lightest.range) { not fits_in_threshold(first, own, next.rows) }
+      }
+    }
+  }
+
   // Whatever the thresholds are, nobody is recruited beside a neighbor with a quarter of the rows.
   claim if result is some(:recruit(_, _)) {
     every other in others {

@@ -47,6 +47,12 @@ test "a recruit's rows aren't pushed onto a crowded heir" {
   expect choice_of(2, [17, 9, 17, 4]) == :slide(3, :right, 6)
 }
 
+test "another light node isn't tried while the lightest one waits for a slide" {
+  expect choice_of(0, [17, 9, 4, 9, 17, 3, 17]) is none
+  expect choice_of(4, [17, 9, 4, 9, 17, 3, 17]) == :slide(5, :right, 7)
+  expect choice_of(0, [17, 9, 4, 9, 10, 10, 17]) == :recruit(2, 1)
+}
+
 test "nobody is recruited while a neighbor's load is unknown" {
   loads = line_up([9, 17, 9, 4, 6])
   unknown = each(0, 2)
