@@ -104,8 +104,9 @@ any of the audit's checks fails, it exits with 3.
 - They cover steps that don't panic. A node panics if it's told to take a parcel that doesn't touch its
   range, or while it has one of its own. That no real run panics is only tested.
 - The cluster's proof runs the real nodes, in a small driver of its own and not in the simulation. It
-  takes for granted that the first ranges have no gap or overlap, and that no step of a move is forged.
-  That the simulation keeps to this is only tested.
+  needs first ranges with no gap or overlap, which is proved of the even ones that the command uses.
+  That the simulation hands those to the nodes, never replaces a node, and forges no step of a move is
+  only tested.
 - A node's disk is a part of its memory that a restart leaves alone, so no step is ever half saved.
 
 **Checked in every run,** by an audit that sees all of the nodes' disks.

@@ -2,7 +2,7 @@
 import random
 import ./network { Percent, happens }
 import ./node { NodeCount }
-import ./ranges { Range }
+import ./ranges { Range, chain_has_no_gap_or_overlap, has_no_gap_or_overlap }
 import ./shard { Row }
 
 const alphabet_size = 26
@@ -30,10 +30,15 @@ pub fn make_rows(edit rng: random.Rng, count: Size, hot: Letters, skew: Percent)
 
 // Divides the alphabet evenly, as someone would who hadn't seen the import.
 pub fn even_ranges(count: NodeCount) -> List<Range> {
-  List.filled_by(count, index => Range {
+  claim result.size == count and has_no_gap_or_overlap(result)
+
+  ranges = List.filled_by(count, index => Range {
     low: if index == 0 { "" } else { boundary(index, count) },
     high: if index + 1 < count { boundary(index + 1, count) } else { none },
   })
+
+  proof chain_has_no_gap_or_overlap(ranges)
+  ranges
 }
 
 // The name that's `index / count` of the way through the alphabet, with just enough letters to tell
@@ -58,7 +63,7 @@ test "the alphabet is divided evenly, among any number of nodes" {
   for index in 1..many.size { expect many[index - 1].is_followed_by(many[index]) }
 }
 
-// The proof of the whole cluster takes this for granted.
+// The claim only covers calls that return, and a range with no names in it would panic.
 test "the first ranges have no gap and no overlap" (more_nodes: u16) {
   ranges = even_ranges(1 + more_nodes % 2000)
   expect ranges[0].low == "" and ranges[ranges.size - 1].high is none

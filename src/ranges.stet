@@ -30,6 +30,47 @@ pub fn Range.joined(self, other: Range) -> Range {
   }
 }
 
+// True if every name is in exactly one of the ranges.
+pub spec fn has_no_gap_or_overlap(ranges: [Range]) -> Bool {
+  every name: Text { is_covered_once(ranges, ranges.size, name) }
+}
+
+// True if exactly one of the first `count` ranges has this name.
+spec fn is_covered_once(ranges: [Range], count: Int, name: Text) -> Bool {
+  count <= ranges.size and any home in 0..count {
+    every id in 0..count { ranges[id].covers(name) == (id == home) }
+  }
+}
+
+// True if the first range starts at the empty name, and each later one where the one before ends.
+spec fn is_chain(ranges: [Range]) -> Bool {
+  ranges.size > 0
+    and ranges[0].low == ""
+    and every at in 1..ranges.size { ranges[at - 1].high == ranges[at].low }
+}
+
+pub proof fn chain_has_no_gap_or_overlap(ranges: [Range]) {
+  require is_chain(ranges), ranges[ranges.size - 1].high is none
+
+  claim has_no_gap_or_overlap(ranges)
+
+  prove every name: Text { is_covered_once(ranges, ranges.size, name) } by {
+    chain_covers_to_its_end(ranges, ranges.size, name)
+  }
+}
+
+proof fn chain_covers_to_its_end(ranges: [Range], count: Int, name: Text) {
+  require is_chain(ranges), 1 <= count <= ranges.size
+
+  claim if ranges[count - 1].high is some(end) and name >= end {
+    every id in 0..count { not ranges[id].covers(name) }
+  } else {
+    is_covered_once(ranges, count, name)
+  }
+
+  if count > 1 { chain_covers_to_its_end(ranges, count - 1, name) }
+}
+
 pub Range is Shown {
   fn text(self) -> Text { "{@low}..{@high else ""}" }
 }

@@ -4,7 +4,7 @@
 import ../messages { Envelope }
 import ../node { Node }
 import ../policy { NodeId, Threshold }
-import ../ranges { Range }
+import ../ranges { Range, has_no_gap_or_overlap }
 import ./homes { has_one_home, has_row, is_served_once, keeps_row }
 import ./moves { are_in_step, is_backed, is_fair_step }
 import ./neighbors { could_help }
@@ -27,12 +27,8 @@ pub type World { pub readonly nodes: List<Node>, pub readonly sent: List<Envelop
   claim every node in @nodes { node.outbox().is_empty() }
 
 pub fn World.new(ranges: [Range], first: Threshold) -> World {
-  // The first ranges have no gap and no overlap.
-  proved require every name: Text {
-    any home in 0..ranges.size {
-      every id in 0..ranges.size { ranges[id].covers(name) == (id == home) }
-    }
-  }
+  // names.even_ranges, which gives the command its first ranges, claims this.
+  proved require has_no_gap_or_overlap(ranges)
 
   World { nodes: List.filled_by(ranges.size, id => Node(id, ranges.size, first, ranges[id])) }
 }
