@@ -6,6 +6,9 @@
   the crowded node has crossed, and a distant node with at most a quarter of it.
 - **Does a crashed node come back?** It's taken to come back with its disk. Each row has one owner, so
   a disk that was lost for good would lose rows, which the spec rules out.
+- **How many nodes does it have to handle?** The spec sets no limit, so `--nodes` has none. Each node
+  keeps news of every other, so 10,000 nodes would need about 50 GB. The alternatives are to refuse
+  such a number, or to have each node hear from only some of the others.
 
 ## Rules that must always hold
 1. Every name has one home. Settled ranges cover all keys, with no gap and no overlap.

@@ -38,8 +38,12 @@ Audit     no gap or overlap, each row stored once, no needless recruit
 
 The same options always give the same run. The exit code is 0 if the nodes settled, 1 if the faults
 were so bad that they stalled, 2 for a wrong option, 3 if the audit found a broken rule, and 4 if the
-output couldn't be written. A million rows take about 3 seconds. Nodes cost more, since each hears
-from all of the others: 100 take under a second, and 500 about 20 seconds.
+summary couldn't be written. A closed pipe ends it quietly with 141. A panic, or `--help` that couldn't
+be written, gives 101, and memory that the system refuses gives 102.
+
+A million rows take about 3 seconds. Nodes cost more, since each hears from all of the others: 100 take
+under a second, and 500 about 20 seconds. Memory grows with the square of their number, to 0.5 GB for
+1,000 nodes and 2 GB for 2,000.
 
 ## How the nodes work
 Thresholds double: 16, 32, 64 and so on. Say that T is the highest one that a node is above.
