@@ -23,6 +23,8 @@
 - A node also makes a move when news shows that one is due, and not only as it crosses a threshold.
 - Nobody is recruited while both of the lightest node's neighbors are above the crowded node's
   threshold. One of those neighbors slides rows into it first.
+- The recruit and its heir are the lightest that the crowded node knows of, and not always the lightest
+  that there are.
 - Nodes start with equal parts of the alphabet. Names are made up, with 8 letters each.
 - A crash keeps a node down for up to half a second. It forgets the news, and any messages that it
   hadn't sent. Each step is saved whole or not at all. The importer doesn't crash.
@@ -31,3 +33,5 @@
   packed, for as long as `--patience`.
 - "Moved" counts a row once for each parcel that it's in, however often that parcel is sent.
   "Attempts" includes moves that gave way to another, or that found their news was stale.
+- "Late" counts each copy of a repeated message, so it can exceed "sent". "Lost" leaves out messages
+  that reach a node that's down, and neither counts those that a crash kept from being sent.

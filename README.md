@@ -77,6 +77,7 @@ and whenever nodes restart.
 - Every name has exactly one home: a node that serves it, or a parcel that hasn't been taken yet. When
   no move is under way, each node has one range, and exactly one node serves each name.
 - No step loses, changes or makes up the row at a name's home, and a confirmed row stays there.
+- A leader only counts answers from nodes that it holds, and each gives that node's exact load.
 - When a node starts recruiting, neither of its real neighbors is light enough to help.
 - A range is only packed for a recruit that has nothing left of its old one, even in a parcel.
 
@@ -91,8 +92,9 @@ and whenever nodes restart.
   it has taken. Its news and answers give its exact load, and a new load has a higher version.
 - While it's part of a move, nothing else changes its range or its rows, and a helper stays in the
   move until it's released.
-- It only slides or recruits as the policy says, from its own load and the answers of the nodes that it
-  holds. A slide takes just the number of rows that the policy picked, and a recruit gets the upper half.
+- It only slides or recruits as the policy says, from its own load and the answers that came for that
+  move. It would believe a forged answer. A slide takes just the number of rows that the policy picked,
+  and a recruit gets the upper half.
 - Thresholds double. Going by the loads that it's given, the policy always slides if a neighbor is light
   enough, to such a neighbor, and leaves the two within a row of each other. It never recruits then, or
   while a neighbor's load is unknown, and it only recruits a distant node that's light enough. With
