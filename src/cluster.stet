@@ -112,6 +112,11 @@ pub fn Cluster.is_settled(self) -> Bool {
 
 // Checks the ranges, and each row by name.
 pub fn Cluster.audit(self) {
+  // Saying this here keeps the proof of simulation.run short.
+  claim if succeeds {
+    audit.check_ranges never failed and audit.check_rows never failed
+  }
+
   // Neither check is skipped, and each is made of the whole cluster.
   claim if succeeds {
     last audit.check_ranges(nodes, row_count) returned _
