@@ -1,14 +1,10 @@
 # Notes
 
 ## Open questions about the spec
-- **What are the thresholds, and how light is "light enough"?** The spec gives no numbers. Thresholds
-  double from a first one. A neighbor is light enough with at most half of the highest threshold that
-  the crowded node has crossed, and a distant node with at most a quarter of it.
-- **Does a crashed node come back?** It's taken to come back with its disk. Each row has one owner, so
-  a disk that was lost for good would lose rows, which the spec rules out.
-- **How many nodes does it have to handle?** The spec sets no limit, so `--nodes` has none. Each node
-  keeps news of every other, so 10,000 nodes would need about 50 GB. The alternatives are to refuse
-  such a number, or to have each node hear from only some of the others.
+- **What does a stalled replay's "with no moves" count?** It's taken to be the rows that the whole file
+  would leave, as a stalled import counts all of its rows. The alternative is the rows stored so far.
+- **May a replay file start with a byte order mark?** One is skipped there, since some editors add it.
+  The alternative is to refuse line 1 as an unknown command.
 
 ## Rules that must always hold
 1. Every name has one home. Settled ranges cover all keys, with no gap and no overlap.
@@ -17,9 +13,23 @@
 4. A distant node is recruited only when neither neighbor is light enough to help.
 5. A recruit gives away its own range before it takes another.
 6. Competing moves never block each other for good, and they end with the directory balanced.
+7. Whatever the seed and faults, each scan gives exactly what one sorted list would after the lines
+   before it. The settled directory equals the final list.
+8. No late or repeated message brings back a deleted row, removes a newer one or restores an old value,
+   even after the name has moved to another node.
 
 ## Other rules
-- A node that's part of a move turns new rows away, and the importer sends them again.
+- A node that's part of a move turns puts and deletes away, and the importer sends them again. It still
+  answers scans.
+- A delete is only sent once every earlier put is confirmed. Later lines go ahead meanwhile.
+- Scans run one at a time, and ask one node after another. A scan waits for the earlier puts and deletes
+  in its range, and later ones in its range wait for it. One whose TO is at or before FROM asks nobody.
+- A scan is printed as soon as it has passed the audit, so a run that exits with 3 may have printed some.
+- The `Scans` line counts finished scans. A node with no rows in a scan's range didn't give it any, and
+  one that gave rows twice counts once.
+- Deleted rows count in no load and no row count, "Moved" included.
+- A CR is part of its field unless an LF follows it. `--replay` refuses `--rows`, `--hot` and `--skew`
+  even at their default values.
 - A node also makes a move when news shows that one is due, and not only as it crosses a threshold.
 - Nobody is recruited while both of the lightest node's neighbors are above the crowded node's
   threshold. One of those neighbors slides rows into it first.
@@ -27,10 +37,10 @@
   that there are.
 - Nodes start with equal parts of the alphabet. Names are made up, with 8 letters each.
 - A crash keeps a node down for up to half a second. It forgets the news, and any messages that it
-  hadn't sent. Each step is saved whole or not at all. The importer doesn't crash.
+  hadn't sent. Disks don't fail, and each step is saved whole or not at all. The importer doesn't crash.
 - Messages are never corrupted or forged.
-- Faults go on until the nodes settle. A run stalls when no row has been confirmed, and no parcel
-  packed, for as long as `--patience`.
+- Faults go on until the nodes settle. A run stalls when no put, delete or scan has finished, and no
+  parcel has been packed, for as long as `--patience`.
 - "Moved" counts a row once for each parcel that it's in, however often that parcel is sent.
   "Attempts" includes moves that gave way to another, or that found their news was stale.
 - "Late" counts each copy of a repeated message, so it can exceed "sent". "Lost" leaves out messages
