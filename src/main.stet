@@ -23,6 +23,7 @@ data Options {
   crash: Percent = 1,  // the chance that a node crashes, at each tick and each step of a move
   patience: Patience = 10m,  // give up after this much simulated time without progress
   seed: Int = 1,  // the same seed repeats the same run
+  quiet: Bool,  // leave out the report
 }
 
 Options is cli.Cli {
@@ -61,6 +62,10 @@ fn main() -> u8 {
   options = cli.read<Options>("ranges") catch e { return cli.report(e) }
   outcome = simulation.run(options.settings()) catch violation {
     return io.report(3, "ranges: a rule was broken: {violation.message}")
+  }
+
+  if options.quiet {
+    return if outcome.is_settled { 0 } else { io.report(1, "ranges: stalled") }
   }
 
   io.with_stdout(add => add(summary.describe(outcome))) catch e {

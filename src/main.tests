@@ -67,6 +67,14 @@ test "a run that stalls says so, and exits with 1" with scenarios {
   })
 }
 
+test "a quiet run prints no report, and says on standard error if it stalled" with scenarios {
+  with_tool(() => {
+    expect run_command("--rows 50 --quiet") == CommandResult {}
+    expect run_command("--rows 5 --loss 100 --patience 2s --quiet")
+      == CommandResult { exit_code: 1, stderr: "ranges: stalled\n" }
+  })
+}
+
 test "a setting that's out of range is refused" with scenarios {
   option = each("--nodes 0", "--rows -1", "--threshold 0", "--hot A", "--loss 101", "--patience 0s")
   with_tool(() => {
