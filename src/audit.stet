@@ -3,7 +3,7 @@
 import ./importer { Importer }
 import ./node { Node }
 import ./policy { Load, NodeId, Threshold }
-import ./shard { Shard }
+import ./shard { Row, Shard, Version }
 
 pub table Violation | message: LogLine {
   gap               | "some names have no range"
@@ -65,18 +65,46 @@ fn check_coverage(shards: [read Shard]) {
   if covered_to is not none { fail Violation.gap }
 }
 
-// Each confirmed row is stored exactly once, and whatever is stored is a row that was sent.
+// Each name has its last confirmed row exactly once, or else a later one that has been sent, and
+// nothing else is stored. So once all are confirmed, the directory equals the final list.
 pub fn check_rows(nodes: [Node], importer: Importer) {
-  var unseen = Map.of(importer.rows[..importer.offered], row => (row.name, row.number))
-  for shard in shards_of(nodes) {
-    for entry in shard.rows.iter() {
-      if unseen.swap_remove(entry.key) != entry.value { fail Violation.row_invented }
+  sent = importer.rows[..importer.offered]
+
+  // For each name that was sent, the index of its last confirmed row.
+  var unseen = Map<Str, Int?>()
+  var in_doubt = List<Int>()
+  for index, row in sent {
+    if importer.is_confirmed(index) {
+      unseen[row.name] = index
+    } else {
+      in_doubt.push(index)
+      _ = unseen.get_or_insert(row.name, none)
     }
   }
 
-  for index, row in importer.rows {
-    if importer.is_confirmed(index) and unseen.has(row.name) { fail Violation.row_lost }
+  for shard in shards_of(nodes) {
+    for entry in shard.rows.iter() {
+      confirmed = unseen.swap_remove(entry.key) else fail Violation.row_invented
+      if not may_have(sent, in_doubt, confirmed, entry.key, entry.value) {
+        fail Violation.row_invented
+      }
+    }
   }
+
+  for name, confirmed in unseen {
+    if not may_have(sent, in_doubt, confirmed, name, none) { fail Violation.row_lost }
+  }
+}
+
+// True if `found` is what a name's last confirmed row leaves, or a later one that's in doubt. Both
+// are given as indexes of `sent`.
+fn may_have(sent: [Row], in_doubt: [Int], confirmed: Int?, name: Str, found: Version?) -> Bool {
+  (if confirmed is some(last) { found == sent[last].version() } else { found is none })
+    or in_doubt.any(index => {
+      sent[index].name == name
+        and (confirmed is not some(last) or index > last)
+        and found == sent[index].version()
+    })
 }
 
 // True if `crowded` is above some threshold that `rows` would fit into `times` over.

@@ -1,6 +1,5 @@
 // The audit is only worth something if it notices a broken rule, so these break each one.
 import ./ranges { Range }
-import ./shard { Row }
 
 // An empty `high` stands for the end of the alphabet.
 fn node_with(low: Str, high: Str, rows: [Row] = []) -> Node {
@@ -36,12 +35,12 @@ test "a wrong number of rows is noticed" {
 }
 
 test "a row that's lost, doubled, changed or made up is noticed" {
-  var importer = Importer([row("al"), row("bo")])
+  var importer = Importer([row("al"), row("bo", 1)])
   importer.tick()
-  importer.receive(:stored("al"))
+  importer.receive(:stored("al", 0))
   good = node_with("", "", [row("al")])
   check_rows([good], importer)
-  expect check_rows([node_with("", "", [row("bo")])], importer) fails :row_lost
+  expect check_rows([node_with("", "", [row("bo", 1)])], importer) fails :row_lost
   expect check_rows([good, good], importer) fails :row_invented
   expect check_rows([node_with("", "", [row("al", 1)])], importer) fails :row_invented
   expect check_rows([node_with("", "", [row("al"), row("cy")])], importer) fails :row_invented
@@ -62,11 +61,22 @@ test "every confirmed row is looked for, and a row that hasn't been sent mustn't
   rows = List.filled_by(70, number => row("n{number}", number))
   var importer = Importer(rows)
   importer.tick()
-  for sent in rows[..3] { importer.receive(:stored(sent.name)) }
+  for sent in rows[..3] { importer.receive(:stored(sent.name, sent.number)) }
   check_rows([node_with("", "", rows[..67])], importer)
   expect check_rows([node_with("", "", rows[..68])], importer) fails :row_invented
 
   missing = each(0..3)
   others = rows[..67].filter(kept => kept.number != missing)
   expect check_rows([node_with("", "", others)], importer) fails :row_lost
+}
+
+test "a name has its last confirmed row, or a later one that was sent" {
+  rows = List.filled_by(3, number => Row { name: "al", number, value: "v{number}" })
+  var importer = Importer(rows)
+  importer.tick()
+  importer.receive(:stored("al", 1))
+  check_rows([node_with("", "", [rows[each(1, 2)]])], importer)
+  expect check_rows([node_with("", "", [rows[0]])], importer) fails :row_invented
+  changed = Row { ..rows[1], value: "v0" }
+  expect check_rows([node_with("", "", [changed])], importer) fails :row_invented
 }

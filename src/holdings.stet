@@ -1,7 +1,7 @@
 // The rows that one node has on its disk: those that it serves, and those on their way out.
 import ./policy { NodeId }
 import ./ranges { Range, Side }
-import ./shard { Row, Shard }
+import ./shard { Row, Shard, Version }
 
 // Rows that have been given away. The giver no longer serves them, and never takes them back, but
 // it keeps them until the taker confirms that they're on its own disk.
@@ -32,10 +32,18 @@ pub spec fn Holdings.covers(self, name: Text) -> Bool {
     or (@parcel is some(given) and given.shard.range.covers(name))
 }
 
-// The number that's stored for a name, in the shard or the parcel.
-pub spec fn Holdings.stored(self, name: Text) -> Int? {
+// The row that's stored for a name, in the shard or the parcel.
+pub spec fn Holdings.stored(self, name: Text) -> Version? {
   if @shard is some(kept) and kept.range.covers(name) { return kept.rows.get(name) }
   if @parcel is some(given) { given.shard.rows.get(name) } else { none }
+}
+
+// The number of the row that's stored for a name.
+pub spec fn Holdings.latest(self, name: Text) -> Int? { @stored(name)?.number }
+
+// True if a row with this name and number would be no news.
+pub spec fn Holdings.is_past(self, name: Text, number: Int) -> Bool {
+  @latest(name) is some(latest) and number <= latest
 }
 
 // True if the parcel has `count` rows, and lies at that side of the range that's still served.
@@ -56,20 +64,22 @@ pub spec fn has_same_contents(a: Holdings, b: Holdings) -> Bool {
   }
 }
 
-// True if `after` has every row and every part of a range that `before` has.
+// True if `after` has every part of a range that `before` has, and every row or a later one.
 pub spec fn loses_nothing(before: Holdings, after: Holdings) -> Bool {
   every name: Text {
     (not before.covers(name) or after.covers(name))
-      and (before.stored(name) is none or after.stored(name) == before.stored(name))
+      and (before.stored(name) is not some(was)
+        or after.stored(name) == was
+        or (after.latest(name) is some(latest) and latest > was.number))
   }
 }
 
-// True if `after` is `before` with this one row. A name that was there keeps its number.
+// True if `after` is `before` with this one row. It only replaces an earlier one.
 pub spec fn gains_row(before: Holdings, after: Holdings, row: Row) -> Bool {
   before.serves(row.name) and every name: Text {
     after.covers(name) == before.covers(name)
-      and if name == row.name {
-        after.stored(name) == (before.stored(name) else row.number)
+      and if name == row.name and not before.is_past(name, row.number) {
+        after.stored(name) == row.version()
       } else {
         after.stored(name) == before.stored(name)
       }

@@ -8,22 +8,23 @@ const window = 64
 
 pub type Importer {
   pub readonly rows: List<Row>,
-  pub readonly offered: Size = 0,  // The rows from this index on haven't been sent yet.
-  unconfirmed: Map<Text, Row> = Map(),
+  pub readonly offered: Size = 0,      // The rows from this index on haven't been sent yet.
+  unconfirmed: Map<Int, Row> = Map(),  // By number, since several may have one name.
   board: Board = Board(),
   outbox: List<Envelope> = [],
 }
 
-// The rows need different names.
+// The rows need different numbers, and those with one name have to be in the order of their
+// numbers.
 pub fn Importer.new(take rows: List<Row>) -> Importer { Importer { rows } }
 
 pub fn Importer.confirmed_count(self) -> Int { @offered - @unconfirmed.size }
 
 pub fn Importer.is_done(self) -> Bool { @confirmed_count() == @rows.size }
 
-// True if a node has said that the row at this index is on its disk.
+// True if a node has said that the row at this index, or a later one of its name, is on its disk.
 pub fn Importer.is_confirmed(self, index: Int) -> Bool {
-  index < @offered and not @unconfirmed.has(@rows[index].name)
+  index < @offered and not @unconfirmed.has(@rows[index].number)
 }
 
 // Sends each unconfirmed row again, since it may have been lost, or have met a busy or wrong node.
@@ -34,8 +35,8 @@ pub fn Importer.tick(edit self) {
 
 pub fn Importer.receive(edit self, message: Message) {
   match message {
-    :stored(name) => {
-      _ = @unconfirmed.swap_remove(name)
+    :stored(_, number) => {
+      _ = @unconfirmed.swap_remove(number)
       @fill_window()
     }
     :news(report) => @board.post(report)
@@ -49,7 +50,7 @@ pub fn Importer.take_outbox(edit self) -> List<Envelope> { @outbox.take() }
 fn Importer.fill_window(edit self) {
   while @unconfirmed.size < window and @rows.get(@offered) is some(row) {
     @offered += 1
-    @unconfirmed[row.name] = row
+    @unconfirmed[row.number] = row
     @send(row)
   }
 }

@@ -23,7 +23,7 @@ test "a row follows the news until it's confirmed" {
   importer.tick()
   expect importer.destinations() == "node(1)" and not importer.is_confirmed(0)
 
-  importer.receive(:stored("mo"))
+  importer.receive(:stored("mo", 0))
   importer.tick()
   expect importer.destinations() == "" and importer.is_confirmed(0) and importer.is_done()
 }
@@ -33,7 +33,14 @@ test "each confirmation makes room for one more row, however often it's repeated
   importer.receive(news(0, 0, "", none))
   importer.tick()
   expect importer.take_outbox().size == 64
-  importer.receive(:stored("7"))
-  importer.receive(:stored("7"))
+  importer.receive(:stored("7", 7))
+  importer.receive(:stored("7", 7))
   expect importer.take_outbox().size == 1 and importer.confirmed_count() == 1
+}
+
+test "a late confirmation isn't taken for that of a later row with the same name" {
+  var importer = Importer([Row { name: "mo", number: 0 }, Row { name: "mo", number: 1 }])
+  importer.tick()
+  for _ in 0..2 { importer.receive(:stored("mo", 0)) }
+  expect importer.is_confirmed(0) and not importer.is_confirmed(1)
 }

@@ -252,7 +252,7 @@ pub fn Node.receive(edit self, from: Address, message: Message) {
       :node(peer) = from else panic("only nodes take part in moves")
       @take_step(peer, move, step)
     }
-    :stored(_) => panic("only the importer is told that a row is stored")
+    :stored(_, _) => panic("only the importer is told that a row is stored")
   }
 }
 
@@ -342,7 +342,7 @@ fn Node.store(edit self, from: Address, row: Row) {
   threshold = policy.crossed(@first_threshold, @holdings.row_count())
   @holdings.insert(row)
   @note_change()
-  @send(from, :stored(row.name))
+  @send(from, :stored(row.name, row.number))
   if policy.crossed(@first_threshold, @holdings.row_count()) != threshold {
     @announce()
     @consider_move()

@@ -76,7 +76,7 @@ fn Bench.finish(edit self, leader: NodeId) {
 // Offers a node a row, and returns true if it says that it has stored it.
 fn Bench.store(edit self, id: NodeId, name: Str) -> Bool {
   @deliver(Envelope { from: :importer, to: :node(id), message: :store(Row { name, number: 0 }) })
-  @mail.any(envelope => envelope.message is :stored(stored) and stored == name)
+  @mail.any(envelope => envelope.message is :stored(stored, _) and stored == name)
 }
 
 // Each node's range and row count, in the order of their ids.

@@ -3,10 +3,16 @@
 import sorted
 import ./ranges { Range, Side }
 
-// A line of the directory.
-pub data Row { name: Text, number: Int }
+// A line of the directory, as one put leaves it. Of two rows with one name, the later has the
+// higher `number`.
+pub data Row { name: Text, number: Int, value: Text = "" }
 
-pub type Shard { pub readonly range: Range, pub readonly rows: sorted.SortedMap<Text, Int> }
+// What a shard keeps under a row's name.
+pub data Version { number: Int, value: Text }
+
+pub fn Row.version(self) -> Version { Version { number: @number, value: @value } }
+
+pub type Shard { pub readonly range: Range, pub readonly rows: sorted.SortedMap<Text, Version> }
   claim @rows.is_valid()
   // Every row is inside the range.
   claim every name: Text {
@@ -19,17 +25,24 @@ pub fn Shard.new(take range: Range) -> Shard {
   Shard { range, rows: sorted.SortedMap.new() }
 }
 
-// Stores a row, unless its name is already here, so that storing it twice changes nothing.
+// Stores a row, unless it or a later one of that name is here, so a late copy changes nothing.
 pub fn Shard.insert(edit self, row: Row) {
   require @range.covers(row.name)
 
   claim @range == old @range
-  claim @rows.get(row.name) == ((old @rows).get(row.name) else row.number)
+  claim @rows.get(row.name)
+    == if (old @rows).get(row.name) is some(kept) and kept.number >= row.number {
+      kept
+    } else {
+      row.version()
+    }
+
   claim every name: Text {
     if name != row.name { @rows.get(name) == (old @rows).get(name) }
   }
 
-  if not @rows.has(row.name) { _ = @rows.put(row.name, row.number) }
+  if @rows.get(row.name) is some(kept) and kept.number >= row.number { return }
+  _ = @rows.put(row.name, row.version())
 }
 
 // Cuts off the `count` rows at one end, with their part of the range.
@@ -77,7 +90,7 @@ pub fn Shard.join(edit self, other: Shard) {
   add_all(edit @rows, other.rows)
 }
 
-fn add_all(edit rows: sorted.SortedMap<Text, Int>, more: sorted.SortedMap<Text, Int>) {
+fn add_all(edit rows: sorted.SortedMap<Text, Version>, more: sorted.SortedMap<Text, Version>) {
   proved require rows.is_valid() and more.is_valid()
 
   claim rows.is_valid()

@@ -4,9 +4,15 @@ fn shard_of(names: [Str]) -> Shard {
   shard
 }
 
-test "a name is stored once, and keeps its first number" {
-  shard = shard_of(["bo", "al", "bo"])
-  expect shard.rows.keys() == ["al", "bo"] and shard.rows.values() == [1, 0]
+test "a name is stored once, and keeps its latest row, whichever comes first" {
+  var shard = shard_of(["bo", "al", "bo"])
+  expect shard.rows.keys() == ["al", "bo"]
+  expect shard.rows.values().map(kept => kept.number) == [1, 2]
+  for number in each([4, 5], [5, 4]) {
+    shard.insert(Row { name: "bo", number, value: "v{number}" })
+  }
+
+  expect shard.rows.get("bo") == Version { number: 5, value: "v5" } and shard.rows.size == 2
 }
 
 test "a cut takes rows from the end that it's told to" {

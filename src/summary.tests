@@ -16,7 +16,7 @@ test "each kind of parcel has its own figure, and the total has them all" {
 // confirmed all but two. Node 2 has packed its range for node 1, which hasn't got it yet.
 fn cluster_in_mid_move() -> Cluster {
   homes = [("al", 0), ("bo", 0), ("cy", 0), ("i", 1), ("sy", 2), ("ty", 2), ("di", 0)]
-  rows = homes.map(((name, _)) => Row { name, number: 0 })
+  rows = List.filled_by(homes.size, number => Row { name: homes[number].0, number })
   var cluster = Cluster(3, 8, rows)
   _ = cluster.tick(:importer)
   for index, row in rows[..6] {

@@ -28,13 +28,14 @@ pub spec fn is_served_once(nodes: [Node], name: Text) -> Bool {
   }
 }
 
-pub spec fn has_row(nodes: [Node], name: Text) -> Bool {
+// True if the name's home has the row with this number, or a later one.
+pub spec fn is_home_past(nodes: [Node], name: Text, number: Int) -> Bool {
   any id in 0..nodes.size {
-    is_home(nodes, id, name) and nodes[id].holdings.stored(name) is not none
+    is_home(nodes, id, name) and nodes[id].holdings.is_past(name, number)
   }
 }
 
-// The row at a name's home is the same after a step, unless that step stored it for the first time.
+// The row at a name's home is the same after a step, unless that step stored a later one.
 pub spec fn keeps_row(before: [Node], after: [Node], event: Event, name: Text) -> Bool {
   every from in 0..before.size {
     every to in 0..after.size {
@@ -42,10 +43,10 @@ pub spec fn keeps_row(before: [Node], after: [Node], event: Event, name: Text) -
       not is_home(before, from, name)
         or not is_home(after, to, name)
         or now == was
-        or (was is none
-          and event is :arrival(_, :store(row))
+        or (event is :arrival(_, :store(row))
           and row.name == name
-          and now == row.number)
+          and not before[from].holdings.is_past(name, row.number)
+          and now == row.version())
     }
   }
 }

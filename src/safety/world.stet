@@ -5,7 +5,7 @@ import ../messages { Envelope }
 import ../node { Node }
 import ../policy { NodeId, Threshold }
 import ../ranges { Range, has_no_gap_or_overlap }
-import ./homes { has_one_home, has_row, is_served_once, keeps_row }
+import ./homes { has_one_home, is_home_past, is_served_once, keeps_row }
 import ./moves { are_in_step, is_backed, is_fair_step }
 import ./neighbors { could_help }
 import ./steps { Event }
@@ -18,9 +18,9 @@ pub type World { pub readonly nodes: List<Node>, pub readonly sent: List<Envelop
     (every node in @nodes { node.holdings.shard is not none })
       and every name: Text { is_served_once(@nodes, name) }
   }
-  // A row that has been confirmed is at its name's home for good.
+  // A row that has been confirmed is at its name's home until a later one takes its place.
   claim every envelope in @sent {
-    envelope.message is not :stored(name) or has_row(@nodes, name)
+    envelope.message is not :stored(name, number) or is_home_past(@nodes, name, number)
   }
   // These are what the proof remembers from one step to the next.
   claim are_in_step(@nodes) and every envelope in @sent { is_backed(@nodes, envelope) }
