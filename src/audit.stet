@@ -9,7 +9,7 @@ pub table Violation | message: LogLine {
   gap               | "some names have no range"
   overlap           | "two ranges overlap"
   row_lost          | "a row was lost"
-  row_invented      | "a row was doubled, changed or never imported"
+  row_invented      | "a row was doubled, changed, brought back or never imported"
   needless_recruit  | "a node was recruited although a neighbor was light enough to help"
 }
 

@@ -80,3 +80,16 @@ test "a name has its last confirmed row, or a later one that was sent" {
   changed = Row { ..rows[1], value: "v0" }
   expect check_rows([node_with("", "", [changed])], importer) fails :row_invented
 }
+
+test "a row may only be missing after a delete, and has to be once that's confirmed" {
+  rows = [row("al"), Row { name: "al", number: 1, value: none }]
+  (with_row, without) = ([node_with("", "", rows[..1])], [node_with("", "")])
+  var importer = Importer(rows)
+  importer.tick()
+  importer.receive(:stored("al", 0))
+  check_rows(with_row, importer)
+  check_rows(without, importer)
+  importer.receive(:stored("al", 1))
+  check_rows(without, importer)
+  expect check_rows(with_row, importer) fails :row_invented
+}

@@ -1,7 +1,7 @@
 // The rows that one node has on its disk: those that it serves, and those on their way out.
 import ./policy { NodeId }
 import ./ranges { Range, Side }
-import ./shard { Row, Shard, Version }
+import ./shard { Row, Shard, Version, before_all_rows }
 
 // Rows that have been given away. The giver no longer serves them, and never takes them back, but
 // it keeps them until the taker confirms that they're on its own disk.
@@ -38,12 +38,16 @@ pub spec fn Holdings.stored(self, name: Text) -> Version? {
   if @parcel is some(given) { given.shard.rows.get(name) } else { none }
 }
 
-// The number of the row that's stored for a name.
-pub spec fn Holdings.latest(self, name: Text) -> Int? { @stored(name)?.number }
+// The last delete that's known where this name is kept.
+pub spec fn Holdings.last_delete(self, name: Text) -> Int {
+  if @shard is some(kept) and kept.range.covers(name) { return kept.last_delete }
+  if @parcel is some(given) and given.shard.range.covers(name) { return given.shard.last_delete }
+  before_all_rows
+}
 
-// True if a row with this name and number would be no news.
-pub spec fn Holdings.is_past(self, name: Text, number: Int) -> Bool {
-  @latest(name) is some(latest) and number <= latest
+// Only a put or a delete with a higher number than this can change what's stored for the name.
+pub spec fn Holdings.latest(self, name: Text) -> Int {
+  if @stored(name) is some(version) { version.number } else { @last_delete(name) }
 }
 
 // True if the parcel has `count` rows, and lies at that side of the range that's still served.
@@ -60,48 +64,63 @@ pub spec fn Holdings.has_packed(self, side: Side, count: Int) -> Bool {
 
 pub spec fn has_same_contents(a: Holdings, b: Holdings) -> Bool {
   every name: Text {
-    a.covers(name) == b.covers(name) and a.stored(name) == b.stored(name)
+    a.covers(name) == b.covers(name)
+      and a.stored(name) == b.stored(name)
+      and a.last_delete(name) == b.last_delete(name)
   }
 }
 
-// True if `after` has every part of a range that `before` has, and every row or a later one.
+// True if `after` has every part of a range that `before` has, and each name there is as it was,
+// unless something later has happened to it.
 pub spec fn loses_nothing(before: Holdings, after: Holdings) -> Bool {
   every name: Text {
-    (not before.covers(name) or after.covers(name))
-      and (before.stored(name) is not some(was)
-        or after.stored(name) == was
-        or (after.latest(name) is some(latest) and latest > was.number))
+    not before.covers(name)
+      or (after.covers(name)
+        and after.latest(name) >= before.latest(name)
+        and (after.stored(name) == before.stored(name) or after.latest(name) > before.latest(name)))
   }
 }
 
-// True if `after` is `before` with this one row. It only replaces an earlier one.
+// True if `after` is `before` with this one row put or deleted, or as it was if the row is too old.
 pub spec fn gains_row(before: Holdings, after: Holdings, row: Row) -> Bool {
+  is_new = row.number > before.latest(row.name)
   before.serves(row.name) and every name: Text {
     after.covers(name) == before.covers(name)
-      and if name == row.name and not before.is_past(name, row.number) {
-        after.stored(name) == row.version()
-      } else {
-        after.stored(name) == before.stored(name)
-      }
+      and after.stored(name)
+        == (if is_new and name == row.name { row.version() } else { before.stored(name) })
+      and after.last_delete(name)
+        == if is_new and row.value is none and before.serves(name) {
+          max(before.last_delete(name), row.number)
+        } else {
+          before.last_delete(name)
+        }
   }
 }
 
 // True if `after` is `before` with all of `given`, which it serves, and `before` had none of that.
+// No delete is forgotten on either side.
 pub spec fn gains_shard(before: Holdings, after: Holdings, given: Shard) -> Bool {
   every name: Text {
     if given.range.covers(name) {
-      not before.covers(name) and after.serves(name) and after.stored(name) == given.rows.get(name)
+      not before.covers(name)
+        and after.serves(name)
+        and after.stored(name) == given.rows.get(name)
+        and after.last_delete(name) >= given.last_delete
     } else {
-      after.covers(name) == before.covers(name) and after.stored(name) == before.stored(name)
+      after.covers(name) == before.covers(name)
+        and after.stored(name) == before.stored(name)
+        and after.last_delete(name) >= before.last_delete(name)
     }
   }
 }
 
-pub fn Holdings.insert(edit self, row: Row) {
+// Returns false for a put that a later delete has shut out.
+pub fn Holdings.insert(edit self, row: Row) -> ignorable Bool {
   require @serves(row.name)
 
   claim loses_nothing(old self, self)
   claim gains_row(old self, self, row) and identical(@parcel, old @parcel)
+  claim result == (row.value is none or @stored(row.name) is not none)
 
   edit kept = @shard else panic("a node that serves a name has a shard")
   kept.insert(row)

@@ -14,8 +14,8 @@ pub type Importer {
   outbox: List<Envelope> = [],
 }
 
-// The rows need different numbers, and those with one name have to be in the order of their
-// numbers.
+// The rows need different numbers, from 0. Unless they're all puts of different names, they have to
+// be in the order of those numbers.
 pub fn Importer.new(take rows: List<Row>) -> Importer { Importer { rows } }
 
 pub fn Importer.confirmed_count(self) -> Int { @offered - @unconfirmed.size }
@@ -57,6 +57,12 @@ fn Importer.fill_window(edit self) {
 
 // A row whose owner isn't known waits for a later tick.
 fn Importer.send(edit self, row: Row) {
+  // So does a delete, until the earlier puts are in, since it would shut them out of its range.
+  if row.value is none
+      and @unconfirmed.any((number, other) => number < row.number and other.value is not none) {
+    return
+  }
+
   owner = @board.nodes_where(range => range.covers(row.name)).first() else return
   @outbox.push(Envelope { from: :importer, to: :node(owner), message: :store(row) })
 }

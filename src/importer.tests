@@ -10,6 +10,12 @@ fn Importer.destinations(edit self) -> Text {
   @take_outbox().map(envelope => "{envelope.to}").join(" ")
 }
 
+fn Importer.sent_numbers(edit self) -> List<Int> {
+  @take_outbox()
+    .filter_map(envelope => if envelope.message is :store(row) { some(row.number) } else { none })
+    .sorted()
+}
+
 test "a row follows the news until it's confirmed" {
   var importer = Importer([Row { name: "mo", number: 0 }])
   importer.tick()
@@ -43,4 +49,17 @@ test "a late confirmation isn't taken for that of a later row with the same name
   importer.tick()
   for _ in 0..2 { importer.receive(:stored("mo", 0)) }
   expect importer.is_confirmed(0) and not importer.is_confirmed(1)
+}
+
+test "a delete waits for the earlier puts, and later lines don't wait for it" {
+  values: List<Text?> = ["put", none, none, "put"]
+  var importer =
+    Importer(List.filled_by(4, number => Row { name: "{number}", number, value: values[number] }))
+
+  importer.receive(news(0, 0, "", none))
+  importer.tick()
+  expect importer.sent_numbers() == [0, 3]
+  importer.receive(:stored("0", 0))
+  importer.tick()
+  expect importer.sent_numbers() == [1, 2, 3]
 }

@@ -10,8 +10,8 @@ pub data Envelope { from: Address, to: Address, message: Message }
 pub data Report { node: NodeId, version: Size, load: Load? }
 
 pub type Message =
-  | store(Row)                       // Asks a node to store a row.
-  | stored(name: Text, number: Int)  // That row, or a later one of its name, is on the node's disk.
+  | store(Row)                       // Asks a node to store a row, or to delete one.
+  | stored(name: Text, number: Int)  // That, or something later, is on the node's disk.
   | news(Report)
   | hello  // The sender has restarted, and wants the receiver's news.
   | move(Move, Step)

@@ -126,6 +126,7 @@ pub fn Node.tick(edit self) {
 
 pub fn Node.receive(edit self, from: Address, message: Message) {
   // A node forgets rows only when their taker confirms them, and then only those in the parcel.
+  // Otherwise no name goes back to an earlier state, and only something later changes one.
   claim if (old self).is_receipt(from, message) {
     identical(@holdings.shard, old @holdings.shard)
   } else {
@@ -145,9 +146,18 @@ pub fn Node.receive(edit self, from: Address, message: Message) {
     old @holdings.parcel is none or identical(@holdings.parcel, old @holdings.parcel)
   }
 
-  // A free node does store a row that's in its range.
+  // A free node does put or delete a row that's in its range, unless that's too old.
   claim if message is :store(row) and old @role is :free and (old @holdings).serves(row.name) {
     gains_row(old @holdings, @holdings, row)
+  }
+
+  // It only confirms the row that it was sent, and a put only if it has a row of that name.
+  claim every at in (old @memory.outbox.size)..@memory.outbox.size {
+    @memory.outbox[at].message is not :stored(name, number)
+      or (message is :store(row)
+        and row.name == name
+        and row.number == number
+        and (row.value is none or @holdings.stored(name) is not none))
   }
 
   // A parcel is taken at most once, however many copies arrive and however late.
@@ -340,9 +350,11 @@ fn Node.store(edit self, from: Address, row: Row) {
   if @role is not :free { return }
 
   threshold = policy.crossed(@first_threshold, @holdings.row_count())
-  @holdings.insert(row)
+  is_done = @holdings.insert(row)
   @note_change()
-  @send(from, :stored(row.name, row.number))
+
+  // The importer had its answer to a put that's shut out, before it sent the delete.
+  if is_done { @send(from, :stored(row.name, row.number)) }
   if policy.crossed(@first_threshold, @holdings.row_count()) != threshold {
     @announce()
     @consider_move()

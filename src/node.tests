@@ -284,3 +284,44 @@ test "a recruit tells the others as soon as it has given its range away" {
   _ = bench.intercept(step => step is :vacated)
   expect bench.nodes[0].heard_rows(3) is none
 }
+
+// Delivers a put or a delete from the importer, and returns true if the node confirms it.
+fn Bench.offer(edit self, id: NodeId, row: Row) -> Bool {
+  @deliver(Envelope { from: :importer, to: :node(id), message: :store(row) })
+  is_confirmed = @mail.any(envelope => envelope.message is :stored(_, _))
+  @deliver_all()
+  is_confirmed
+}
+
+test "a node that deletes leave light is slid into" {
+  var bench = Bench([12, 5])
+  bench.tick(0)
+  expect bench.nodes[0].role is :free
+  expect bench.offer(1, Row { name: "b00", number: 20, value: none })
+  bench.tick(1)
+  bench.deliver_all()
+  bench.tick(0)
+  bench.finish(0)
+  expect bench.layout() == "..a08=8 a08..=8"
+}
+
+test "late puts and deletes do no harm after their names have moved, and the nodes restarted" {
+  var bench = Bench([9, 20, 9, 4, 5])
+  history = [
+    Row { name: "d00", number: 20, value: none },
+    Row { name: "d01", number: 21, value: none },
+    Row { name: "d01", number: 22, value: "back" },
+    Row { name: "d02", number: 23, value: "new" },
+  ]
+
+  for row in history { expect bench.offer(3, row) }
+  bench.tick(1)
+  bench.finish(1)
+  expect bench.layout() == "..b=9 b..b10=10 c..d=9 b10..c=10 d..=8"
+  bench.restart(4)
+
+  expect not bench.offer(4, Row { name: "d00", number: 0 })
+  expect bench.offer(4, history[1]) and bench.offer(4, Row { name: "d02", number: 2 })
+  heir = bench.nodes[4].holdings.shard else panic("the heir has a range")
+  expect ["d00", "d01", "d02"].map(name => heir.rows.get(name)?.value) == [none, "back", "new"]
+}

@@ -16,7 +16,7 @@ spec fn Node.is_truthful_from(self, first: Int) -> Bool {
 pub spec fn Node.may_send(self, envelope: Envelope) -> Bool {
   envelope.from == :node(@id) and match envelope.message {
     :store(_) => false
-    :stored(name, number) => @holdings.serves(name) and @holdings.is_past(name, number)
+    :stored(name, number) => @holdings.serves(name) and @holdings.latest(name) >= number
     :news(report) => @is_described_by(report)
     :hello => true
     :move(move, step) => envelope.to is :node(peer) and @may_tell(peer, move, step)

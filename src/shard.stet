@@ -3,16 +3,25 @@
 import sorted
 import ./ranges { Range, Side }
 
-// A line of the directory, as one put leaves it. Of two rows with one name, the later has the
-// higher `number`.
-pub data Row { name: Text, number: Int, value: Text = "" }
+// A line of the directory, as one put or delete leaves it. A deleted row has no value. Later rows
+// have higher numbers.
+pub data Row { name: Text, number: Int, value: Text? = "" }
 
 // What a shard keeps under a row's name.
 pub data Version { number: Int, value: Text }
 
-pub fn Row.version(self) -> Version { Version { number: @number, value: @value } }
+pub fn Row.version(self) -> Version? { @value.map(value => Version { number: @number, value }) }
 
-pub type Shard { pub readonly range: Range, pub readonly rows: sorted.SortedMap<Text, Version> }
+pub const before_all_rows = -1  // Numbers start at 0.
+
+pub type Shard {
+  pub readonly range: Range,
+  pub readonly rows: sorted.SortedMap<Text, Version>,
+
+  // The highest number of any delete in this range, which is all that a delete leaves behind. A
+  // marker for each name would pile up in light nodes, and have to be carried along in every move.
+  pub readonly last_delete: Int = before_all_rows,
+}
   claim @rows.is_valid()
   // Every row is inside the range.
   claim every name: Text {
@@ -20,29 +29,43 @@ pub type Shard { pub readonly range: Range, pub readonly rows: sorted.SortedMap<
   }
 
 pub fn Shard.new(take range: Range) -> Shard {
-  claim result.range == range and result.rows.size == 0
+  claim result.range == range and result.rows.size == 0 and result.last_delete == before_all_rows
 
   Shard { range, rows: sorted.SortedMap.new() }
 }
 
-// Stores a row, unless it or a later one of that name is here, so a late copy changes nothing.
-pub fn Shard.insert(edit self, row: Row) {
+// Only a row with a higher number than this can change what's under the name.
+pub fn Shard.latest(self, name: Text) -> Int { @rows.get(name)?.number else @last_delete }
+
+// Stores or deletes a row, unless something later has happened, so a late copy changes nothing.
+// Returns false for a put that a later delete has shut out, which may have been of another name.
+pub fn Shard.insert(edit self, row: Row) -> ignorable Bool {
   require @range.covers(row.name)
 
+  spec is_new = row.number > (old self).latest(row.name)
   claim @range == old @range
-  claim @rows.get(row.name)
-    == if (old @rows).get(row.name) is some(kept) and kept.number >= row.number {
-      kept
-    } else {
-      row.version()
-    }
-
+  claim result == (row.value is none or @rows.has(row.name))
+  claim @rows.get(row.name) == if is_new { row.version() } else { (old @rows).get(row.name) }
   claim every name: Text {
     if name != row.name { @rows.get(name) == (old @rows).get(name) }
   }
 
-  if @rows.get(row.name) is some(kept) and kept.number >= row.number { return }
-  _ = @rows.put(row.name, row.version())
+  claim @last_delete
+    == if is_new and row.value is none {
+      max(old @last_delete, row.number)
+    } else {
+      old @last_delete
+    }
+
+  if row.number <= @latest(row.name) { return row.value is none or @rows.has(row.name) }
+  if row.version() is some(version) {
+    _ = @rows.put(row.name, version)
+  } else {
+    _ = @rows.remove(row.name)
+    @last_delete = max(@last_delete, row.number)
+  }
+
+  true
 }
 
 // Cuts off the `count` rows at one end, with their part of the range.
@@ -50,6 +73,7 @@ pub fn Shard.cut(edit self, side: Side, count: Int) -> Shard {
   require 0 < count < @rows.size
 
   claim is_divided(old self, self, result)
+  claim result.last_delete == old @last_delete and @last_delete == old @last_delete
   claim result.rows.size == count and @rows.size == old @rows.size - count
   claim if side is :left {
     result.range.is_followed_by(@range)
@@ -65,12 +89,13 @@ pub fn Shard.cut(edit self, side: Side, count: Int) -> Shard {
   upper = lower.split_off(boundary)
   prove lower.size == rows_below
   prove lower.size + upper.size == old @rows.size
+  last_delete = @last_delete
 
   // allow(slow-guard): it compares two names, once for each cut.
-  left = Shard { range: Range { low: @range.low, high: boundary }, rows: lower }
+  left = Shard { range: Range { low: @range.low, high: boundary }, rows: lower, last_delete }
 
   // allow(slow-guard): the same.
-  right = Shard { range: Range { low: boundary, high: @range.high }, rows: upper }
+  right = Shard { range: Range { low: boundary, high: @range.high }, rows: upper, last_delete }
   if side is :left {
     self = right
     left
@@ -85,8 +110,10 @@ pub fn Shard.join(edit self, other: Shard) {
   require @range.touches(other.range)
 
   claim is_divided(self, old self, other)
+  claim @last_delete == max(old @last_delete, other.last_delete)
 
   @range = @range.joined(other.range)
+  @last_delete = max(@last_delete, other.last_delete)
   add_all(edit @rows, other.rows)
 }
 

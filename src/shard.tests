@@ -38,3 +38,26 @@ test "a cut takes the number of rows asked for, and a join undoes it" (
   expect shard.range == whole.range
   expect shard.rows.keys() == whole.rows.keys() and shard.rows.values() == whole.rows.values()
 }
+
+fn deleted(name: Str, number: Int) -> Row { Row { name, number, value: none } }
+
+test "a delete removes only an earlier row, and only a later put brings the name back" {
+  var shard = shard_of(["al", "bo", "cy"])
+  shard.insert(deleted("bo", 3))
+  shard.insert(Row { name: "bo", number: 1 })
+  expect shard.rows.keys() == ["al", "cy"]
+  shard.insert(Row { name: "bo", number: 4 })
+  shard.insert(deleted("bo", 3))
+  expect shard.rows.keys() == ["al", "bo", "cy"]
+}
+
+test "a deleted name stays deleted in whichever shard it moves to" {
+  var giver = shard_of(["al", "bo", "cy", "di", "ed"])
+  side: Side = each(:left, :right)
+  var taker = giver.cut(side, 1)
+  giver.insert(deleted("cy", 5))
+  taker.join(giver.cut(side, 1))
+  edit home = if side is :left { taker } else { giver }
+  home.insert(Row { name: "cy", number: 2 })
+  expect not home.rows.has("cy")
+}

@@ -28,25 +28,26 @@ pub spec fn is_served_once(nodes: [Node], name: Text) -> Bool {
   }
 }
 
-// True if the name's home has the row with this number, or a later one.
+// True if no put or delete with this number, or a lower one, can change the name at its home.
 pub spec fn is_home_past(nodes: [Node], name: Text, number: Int) -> Bool {
   any id in 0..nodes.size {
-    is_home(nodes, id, name) and nodes[id].holdings.is_past(name, number)
+    is_home(nodes, id, name) and nodes[id].holdings.latest(name) >= number
   }
 }
 
-// The row at a name's home is the same after a step, unless that step stored a later one.
+// The row at a name's home is the same after a step, unless that step was a later put or delete of
+// that name. What was too old to change it still is, and so is what has just changed it.
 pub spec fn keeps_row(before: [Node], after: [Node], event: Event, name: Text) -> Bool {
   every from in 0..before.size {
     every to in 0..after.size {
-      (was, now) = (before[from].holdings.stored(name), after[to].holdings.stored(name))
+      (was, now) = (before[from].holdings, after[to].holdings)
       not is_home(before, from, name)
         or not is_home(after, to, name)
-        or now == was
+        or (now.stored(name) == was.stored(name) and now.latest(name) >= was.latest(name))
         or (event is :arrival(_, :store(row))
           and row.name == name
-          and not before[from].holdings.is_past(name, row.number)
-          and now == row.version())
+          and was.latest(name) < row.number <= now.latest(name)
+          and now.stored(name) == row.version())
     }
   }
 }

@@ -18,7 +18,7 @@ pub type World { pub readonly nodes: List<Node>, pub readonly sent: List<Envelop
     (every node in @nodes { node.holdings.shard is not none })
       and every name: Text { is_served_once(@nodes, name) }
   }
-  // A row that has been confirmed is at its name's home until a later one takes its place.
+  // Once a put or a delete has been confirmed, only a later one can change that name.
   claim every envelope in @sent {
     envelope.message is not :stored(name, number) or is_home_past(@nodes, name, number)
   }
@@ -43,7 +43,7 @@ pub fn World.step(edit self, id: NodeId, event: Event) {
     }
   }
 
-  // No row is lost, changed or made up.
+  // No row is lost, changed or made up, but by a later put or delete of its name.
   claim every name: Text { keeps_row(old @nodes, @nodes, event, name) }
 
   // A node only starts recruiting when neither of its real neighbors is light enough to help.
