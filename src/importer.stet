@@ -40,7 +40,8 @@ pub fn Importer.receive(edit self, message: Message) {
       @fill_window()
     }
     :news(report) => @board.post(report)
-    :store(_) | :hello | :move(_, _) => panic("that message is only sent to nodes")
+    :page(_, _) => panic("no scan was sent")
+    :store(_) | :scan(_, _) | :hello | :move(_, _) => panic("that message is only sent to nodes")
   }
 }
 

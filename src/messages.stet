@@ -1,6 +1,7 @@
 // Everything that's sent over the network. Any message may be lost, repeated or delivered late.
 import ./policy { Load, NodeId }
-import ./shard { Row, Shard }
+import ./ranges { Range }
+import ./shard { Entry, Row, Shard }
 
 pub type Address = node(NodeId) | importer
 
@@ -9,9 +10,14 @@ pub data Envelope { from: Address, to: Address, message: Message }
 // A node's account of itself. A higher version is newer. A recruit between two ranges has no load.
 pub data Report { node: NodeId, version: Size, load: Load? }
 
+// One node's part of a scan: all of the rows that are in `range`.
+pub data Page { node: NodeId, range: Range, entries: List<Entry> }
+
 pub type Message =
-  | store(Row)                       // Asks a node to store a row, or to delete one.
+  | store(Row)  // Asks a node to store a row, or to delete one.
   | stored(name: Text, number: Int)  // That, or something later, is on the node's disk.
+  | scan(number: Size, Range)  // Asks for as much of the start of this range as the node serves.
+  | page(number: Size, Frozen<Page>)
   | news(Report)
   | hello  // The sender has restarted, and wants the receiver's news.
   | move(Move, Step)

@@ -8,7 +8,7 @@ part leading, helping, promises
 
 import ./board { Board }
 import ./holdings { Holdings, gains_row, gains_shard, has_same_contents, loses_nothing }
-import ./messages { Address, Envelope, Message, Move, Report, Step }
+import ./messages { Address, Envelope, Message, Move, Page, Report, Step }
 import ./policy { Load, NodeId, Threshold }
 import ./ranges { Range, Side }
 import ./shard { Row, Shard }
@@ -256,13 +256,14 @@ pub fn Node.receive(edit self, from: Address, message: Message) {
 
   match message {
     :store(row) => @store(from, row)
+    :scan(number, wanted) => @scan(from, number, wanted)
     :news(report) => @hear(report)
     :hello => @send(from, :news(@report()))
     :move(move, step) => {
       :node(peer) = from else panic("only nodes take part in moves")
       @take_step(peer, move, step)
     }
-    :stored(_, _) => panic("only the importer is told that a row is stored")
+    :stored(_, _) | :page(_, _) => panic("that message is only sent to the importer")
   }
 }
 
@@ -358,6 +359,17 @@ fn Node.store(edit self, from: Address, row: Row) {
   if policy.crossed(@first_threshold, @holdings.row_count()) != threshold {
     @announce()
     @consider_move()
+  }
+}
+
+// A scan changes nothing, so even a node that's part of a move answers it, for what it still
+// serves.
+fn Node.scan(edit self, from: Address, number: Size, wanted: Range) {
+  if @holdings.shard is some(kept) and kept.range.covers(wanted.low) {
+    range = kept.range.part_of(wanted)
+    @send(from, :page(number, Frozen.of(Page { node: @id, range, entries: kept.list(range) })))
+  } else {
+    @send(from, :news(@report()))
   }
 }
 

@@ -325,3 +325,30 @@ test "late puts and deletes do no harm after their names have moved, and the nod
   heir = bench.nodes[4].holdings.shard else panic("the heir has a range")
   expect ["d00", "d01", "d02"].map(name => heir.rows.get(name)?.value) == [none, "back", "new"]
 }
+
+// Asks a node for a scan, and returns the range and the names of its answer.
+fn Bench.scan(edit self, id: NodeId, low: Str, high: Text?) -> Text {
+  @nodes[id].receive(:importer, :scan(7, Range { low, high }))
+  [answer] = @nodes[id].take_outbox() else panic("a scan has one answer")
+  if answer.message is :news(_) { return "news" }
+  :page(7, page) = answer.message else panic("that's no answer to this scan")
+  "{page.range}: {page.entries.map(entry => entry.name).join(" ")}"
+}
+
+test "a node answers a scan from its start, up to its end or that of the node's range" {
+  var bench = Bench([4, 2])
+  expect bench.scan(0, "a01", "a03") == "a01..a03: a01 a02"
+  expect bench.scan(0, "a02", each(none, "b", "b01")) == "a02..b: a02 a03"
+  expect bench.scan(1, "b", none) == "b..: b00 b01" and bench.scan(1, "c", none) == "c..: "
+  expect bench.scan(1, "a", none) == "news" and bench.scan(0, "b", none) == "news"
+}
+
+test "nodes answer scans in the middle of a move, but not from a parcel" {
+  var bench = Bench([12, 1])
+  bench.tick(0)
+  parcel = bench.intercept(step => step is :parcel(_))
+  expect bench.scan(0, "a04", none) == "a04..a07: a04 a05 a06"
+  expect bench.scan(each(0, 1), "a10", none) == "news"
+  bench.deliver(parcel)
+  expect bench.scan(1, "a10", none) == "a10..: a10 a11 b00"
+}

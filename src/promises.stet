@@ -15,12 +15,20 @@ spec fn Node.is_truthful_from(self, first: Int) -> Bool {
 
 pub spec fn Node.may_send(self, envelope: Envelope) -> Bool {
   envelope.from == :node(@id) and match envelope.message {
-    :store(_) => false
+    :store(_) | :scan(_, _) => false
     :stored(name, number) => @holdings.serves(name) and @holdings.latest(name) >= number
+    :page(_, page) => page.node == @id and @serves_page(page.value)
     :news(report) => @is_described_by(report)
     :hello => true
     :move(move, step) => envelope.to is :node(peer) and @may_tell(peer, move, step)
   }
+}
+
+// True if the node serves all of the page's range, and has just the page's rows there.
+pub spec fn Node.serves_page(self, page: Page) -> Bool {
+  @holdings.shard is some(kept)
+    and kept.is_listed_by(page.range, page.entries)
+    and every name: Text { not page.range.covers(name) or kept.range.covers(name) }
 }
 
 spec fn Node.may_tell(self, peer: NodeId, move: Move, step: Step) -> Bool {

@@ -30,6 +30,22 @@ pub fn Range.joined(self, other: Range) -> Range {
   }
 }
 
+// Returns the part of `wanted` that's in this range, which has to cover its start.
+pub fn Range.part_of(self, wanted: Range) -> Range {
+  require @covers(wanted.low)
+
+  claim result.low == wanted.low
+  claim every name: Text {
+    result.covers(name) == (@covers(name) and wanted.covers(name))
+  }
+
+  if @high is some(end) and wanted.covers(end) {
+    Range { low: wanted.low, high: end }
+  } else {
+    wanted
+  }
+}
+
 // True if every name is in exactly one of the ranges.
 pub spec fn has_no_gap_or_overlap(ranges: [Range]) -> Bool {
   every name: Text { is_covered_once(ranges, ranges.size, name) }

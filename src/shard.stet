@@ -12,6 +12,9 @@ pub data Version { number: Int, value: Text }
 
 pub fn Row.version(self) -> Version? { @value.map(value => Version { number: @number, value }) }
 
+// A row as a scan gives it.
+pub data Entry { name: Text, value: Text }
+
 pub const before_all_rows = -1  // Numbers start at 0.
 
 pub type Shard {
@@ -66,6 +69,26 @@ pub fn Shard.insert(edit self, row: Row) -> ignorable Bool {
   }
 
   true
+}
+
+// Returns the rows that are in `range`.
+pub fn Shard.list(self, range: Range) -> List<Entry> {
+  claim @is_listed_by(range, result)
+
+  from_low = @rows.iter().at_least(range.low)
+  wanted = if range.high is some(end) { from_low.less_than(end) } else { from_low }
+  wanted.map((name, version) => Entry { name, value: version.value })
+}
+
+// True if `entries` are this shard's rows in `range`, each once and in order.
+pub spec fn Shard.is_listed_by(self, range: Range, entries: [Entry]) -> Bool {
+  (every at in 1..entries.size { entries[at - 1].name < entries[at].name })
+    and (every entry in entries {
+      range.covers(entry.name) and @rows.get(entry.name)?.value == entry.value
+    })
+    and every name: Text {
+      not (range.covers(name) and @rows.has(name)) or any entry in entries { entry.name == name }
+    }
 }
 
 // Cuts off the `count` rows at one end, with their part of the range.
