@@ -1,35 +1,60 @@
-// The client that feeds rows to the nodes while they rebalance.
+// The client that feeds rows to the nodes, and scans them, while they rebalance.
 import ./board { Board }
-import ./messages { Envelope, Message }
-import ./shard { Row }
+import ./history { Scan }
+import ./messages { Envelope, Message, Page }
+import ./policy { NodeId }
+import ./ranges { Range }
+import ./shard { Entry, Row }
 
 // The most rows that wait for a confirmation at once.
 const window = 64
+
+// What a scan gave, and the nodes that gave any of it.
+pub data Listing { entries: List<Entry> = [], givers: Set<NodeId> = Set() }
+
+// A scan that's under way. It reads from one node after another, and has `rest` left to read.
+data Reading { rest: Range, listing: Listing = Listing {} }
 
 pub type Importer {
   pub readonly rows: List<Row>,
   pub readonly offered: Size = 0,      // The rows from this index on haven't been sent yet.
   unconfirmed: Map<Int, Row> = Map(),  // By number, since several may have one name.
+  pub readonly scans: List<Scan>,
+  // They run one at a time, so this is also the next one's index.
+  pub readonly scans_done: Size = 0,
+  reading: Reading? = none,
+  listings: List<Listing> = [],
   board: Board = Board(),
   outbox: List<Envelope> = [],
 }
+  // Nothing that a scan has yet to read is being changed, so any page that answers it is right.
+  claim if @reading is some(reading) {
+    every _, row in @unconfirmed { not reading.rest.covers(row.name) }
+  }
 
 // The rows need different numbers, from 0. Unless they're all puts of different names, they have to
 // be in the order of those numbers.
-pub fn Importer.new(take rows: List<Row>) -> Importer { Importer { rows } }
+pub fn Importer.new(take rows: List<Row>, take scans: List<Scan> = []) -> Importer {
+  Importer { rows, scans }
+}
 
 pub fn Importer.confirmed_count(self) -> Int { @offered - @unconfirmed.size }
 
-pub fn Importer.is_done(self) -> Bool { @confirmed_count() == @rows.size }
+pub fn Importer.line_count(self) -> Int { @rows.size + @scans.size }
+
+pub fn Importer.lines_done(self) -> Int { @confirmed_count() + @scans_done }
+
+pub fn Importer.is_done(self) -> Bool { @lines_done() == @line_count() }
 
 // True if a node has said that the row at this index, or a later one of its name, is on its disk.
 pub fn Importer.is_confirmed(self, index: Int) -> Bool {
   index < @offered and not @unconfirmed.has(@rows[index].number)
 }
 
-// Sends each unconfirmed row again, since it may have been lost, or have met a busy or wrong node.
+// Repeats each unanswered request, since it may have been lost, or have met a busy or wrong node.
 pub fn Importer.tick(edit self) {
   for row in @unconfirmed.values() { @send(row) }
+  @ask_for_page()
   @fill_window()
 }
 
@@ -40,7 +65,7 @@ pub fn Importer.receive(edit self, message: Message) {
       @fill_window()
     }
     :news(report) => @board.post(report)
-    :page(_, _) => panic("no scan was sent")
+    :page(number, page) => @read(number, page.value)
     :store(_) | :scan(_, _) | :hello | :move(_, _) => panic("that message is only sent to nodes")
   }
 }
@@ -48,22 +73,84 @@ pub fn Importer.receive(edit self, message: Message) {
 // Hands over the messages that the last step sent.
 pub fn Importer.take_outbox(edit self) -> List<Envelope> { @outbox.take() }
 
+// Hands over the scans that have finished since the last call, in their order.
+pub fn Importer.take_listings(edit self) -> List<Listing> { @listings.take() }
+
+// Starts lines in their order, until one has to wait.
 fn Importer.fill_window(edit self) {
-  while @unconfirmed.size < window and @rows.get(@offered) is some(row) {
-    @offered += 1
-    @unconfirmed[row.number] = row
-    @send(row)
+  loop {
+    next_scan = @scans_done + if @reading is none { 0 } else { 1 }
+    is_scan_next = @scans.get(next_scan)?.after == @offered
+    if not (if is_scan_next { @start_scan() } else { @offer_row() }) { return }
   }
 }
 
-// A row whose owner isn't known waits for a later tick.
+// Returns false if there's no row left, or the next one has to wait.
+fn Importer.offer_row(edit self) -> Bool {
+  if @unconfirmed.size >= window { return false }
+  row = @rows.get(@offered) else return false
+  if @reading is some(reading) and reading.rest.covers(row.name) { return false }
+  @offered += 1
+  @unconfirmed[row.number] = row
+  @send(row)
+  true
+}
+
+// Returns false if the scan has to wait for the one before, or for a row in its range.
+fn Importer.start_scan(edit self) -> Bool {
+  if @reading is not none { return false }
+  if @scans[@scans_done].range is some(range) {
+    if @unconfirmed.any((_, row) => range.covers(row.name)) { return false }
+    @reading = Reading { rest: range }
+    @ask_for_page()
+  } else {
+    @finish_scan(Listing {})
+  }
+
+  true
+}
+
+fn Importer.ask_for_page(edit self) {
+  if @reading is some(reading) {
+    @send_to_owner(reading.rest.low, :scan(@scans_done, reading.rest))
+  }
+}
+
+// Only a page that starts where the scan has got to is used, so none is read twice.
+fn Importer.read(edit self, number: Size, page: Page) {
+  edit reading = @reading else return
+  if number != @scans_done or page.range.low != reading.rest.low { return }
+  reading.listing.entries.extend(page.entries)
+  if not page.entries.is_empty() { reading.listing.givers.add(page.node) }
+  if page.range.high is some(end) and reading.rest.covers(end) {
+    reading.rest = Range { low: end, high: reading.rest.high }
+    @ask_for_page()
+  } else {
+    listing = replace(edit reading.listing, Listing {})
+    @finish_scan(listing)
+  }
+
+  @fill_window()
+}
+
+fn Importer.finish_scan(edit self, take listing: Listing) {
+  @reading = none
+  @listings.push(listing)
+  @scans_done += 1
+}
+
+// A delete waits for a tick after the earlier puts are in, since it would shut them out.
 fn Importer.send(edit self, row: Row) {
-  // So does a delete, until the earlier puts are in, since it would shut them out of its range.
   if row.value is none
       and @unconfirmed.any((number, other) => number < row.number and other.value is not none) {
     return
   }
 
-  owner = @board.nodes_where(range => range.covers(row.name)).first() else return
-  @outbox.push(Envelope { from: :importer, to: :node(owner), message: :store(row) })
+  @send_to_owner(row.name, :store(row))
+}
+
+// A request whose owner isn't known waits for a later tick.
+fn Importer.send_to_owner(edit self, name: Str, take message: Message) {
+  owner = @board.nodes_where(range => range.covers(name)).first() else return
+  @outbox.push(Envelope { from: :importer, to: :node(owner), message })
 }

@@ -1,6 +1,5 @@
 import ./messages { Report }
 import ./policy { Load }
-import ./ranges { Range }
 
 fn news(node: Size, version: Size, low: Str, high: Text?) -> Message {
   :news(Report { node, version, load: Load { node, range: Range { low, high }, rows: 0 } })
@@ -62,4 +61,49 @@ test "a delete waits for the earlier puts, and later lines don't wait for it" {
   importer.receive(:stored("0", 0))
   importer.tick()
   expect importer.sent_numbers() == [1, 2, 3]
+}
+
+fn page(number: Size, node: NodeId, low: Str, high: Text?, names: [Str]) -> Message {
+  entries = names.map(name => Entry { name, value: "" })
+  :page(number, Frozen.of(Page { node, range: Range { low, high }, entries }))
+}
+
+fn Importer.is_asking(edit self) -> Bool {
+  @take_outbox().any(envelope => envelope.message is :scan(_, _))
+}
+
+test "a scan waits for earlier rows in its range, and later ones there wait for it" {
+  rows = List.filled_by(4, number => Row { name: ["al", "mo", "bo", "my"][number], number })
+  var importer = Importer(rows, [Scan { after: 2, range: Range { low: "m", high: "n" } }])
+  importer.receive(news(0, 0, "", none))
+  importer.tick()
+  expect not importer.is_asking() and importer.offered == 2
+  importer.receive(:stored("mo", 1))
+  expect importer.is_asking() and importer.offered == 3
+  importer.tick()
+  expect importer.is_asking() and importer.offered == 3
+  importer.receive(page(0, 0, "m", "n", ["mo"]))
+  expect importer.sent_numbers() == [3] and importer.lines_done() == 2
+}
+
+test "a scan reads each part of its range once, and ignores the pages of another scan" {
+  whole = Scan { after: 0, range: Range { low: "", high: none } }
+  var importer = Importer([], [whole, Scan { after: 0, range: none }, whole])
+  importer.tick()
+  first = page(0, 5, "", "c", ["al"])
+  for message in [
+    first,
+    first,
+    page(0, 5, "", "g", ["al", "di"]),
+    page(0, 6, "c", "d", []),
+    page(0, 7, "d", "m", ["di"]),
+    page(0, 5, "m", none, ["mo"]),
+    page(0, 5, "", none, ["al"]),
+  ] {
+    importer.receive(message)
+  }
+
+  [listing, empty] = importer.take_listings() else panic("two scans have finished")
+  expect listing.entries.map(entry => entry.name) == ["al", "di", "mo"]
+  expect listing.givers == Set.of([5, 7]) and empty == Listing {} and not importer.is_done()
 }

@@ -1,0 +1,5 @@
+// The work that the importer is given.
+import ./ranges { Range }
+
+// `after` is how many puts and deletes come before it. It has no range if it ends before any name.
+pub data Scan { after: Size, range: Range? }
