@@ -1,9 +1,11 @@
 // Checks the spec's rules by looking at every node's disk at once, which no node can do. It doesn't
 // call the policy, so that a mistake there isn't repeated here.
+import sorted
+import ./history { Scan }
 import ./importer { Importer }
 import ./node { Node }
 import ./policy { Load, NodeId, Threshold }
-import ./shard { Row, Shard, Version }
+import ./shard { Entry, Row, Shard, Version }
 
 pub table Violation | message: LogLine {
   gap               | "some names have no range"
@@ -11,6 +13,7 @@ pub table Violation | message: LogLine {
   row_lost          | "a row was lost"
   row_invented      | "a row was doubled, changed, brought back or never imported"
   needless_recruit  | "a node was recruited although a neighbor was light enough to help"
+  wrong_scan        | "a scan didn't give what one sorted list would"
 }
 
 // Every shard in alphabetical order, including each parcel that its taker doesn't have yet.
@@ -105,6 +108,36 @@ fn may_have(sent: [Row], in_doubt: [Int], confirmed: Int?, name: Str, found: Ver
         and (confirmed is not some(last) or index > last)
         and found == sent[index].version()
     })
+}
+
+// The one sorted list that scans are compared with, after the first `applied` puts and deletes.
+pub type Reference {
+  values: sorted.SortedMap<Text, Text> = sorted.SortedMap.new(),
+  applied: Size = 0,
+}
+
+pub fn Reference.new() -> Reference { Reference {} }
+
+// The scan gave exactly what the rows before it leave in its range. Check scans in their order.
+pub fn check_scan(edit reference: Reference, rows: [Row], scan: Scan, found: [Entry]) {
+  for row in rows[reference.applied..scan.after] {
+    if row.value is some(value) {
+      _ = reference.values.put(row.name, value)
+    } else {
+      _ = reference.values.remove(row.name)
+    }
+  }
+
+  reference.applied = scan.after
+  var expected = List<Entry>()
+  if scan.range is some(range) {
+    for (name, value) in reference.values.iter().at_least(range.low).pairs() {
+      if not range.covers(name) { break }
+      expected.push(Entry { name, value })
+    }
+  }
+
+  if found != expected { fail Violation.wrong_scan }
 }
 
 // True if `crowded` is above some threshold that `rows` would fit into `times` over.

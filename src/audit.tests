@@ -93,3 +93,32 @@ test "a row may only be missing after a delete, and has to be once that's confir
   check_rows(without, importer)
   expect check_rows(with_row, importer) fails :row_invented
 }
+
+test "a scan with a row that's missing, extra, old, doubled or out of order is noticed" {
+  rows = [
+    Row { name: "al", number: 0, value: "old" },
+    row("bo", 1),
+    row("cy", 2),
+    row("di", 3),
+    Row { name: "al", number: 4, value: "new" },
+    Row { name: "bo", number: 5, value: none },
+    row("ann", 6),
+  ]
+
+  scan = Scan { after: 6, range: Range { low: "al", high: "di" } }
+  (al, cy) = (Entry { name: "al", value: "new" }, Entry { name: "cy", value: "" })
+  var reference = Reference()
+  check_scan(edit reference, rows, scan, [al, cy])
+  wrong: List<Entry> = each(
+    [al],
+    [cy, al],
+    [al, cy, cy],
+    [Entry { ..al, value: "old" }, cy],
+    [al, Entry { ..cy, name: "bo" }, cy],
+    [al, Entry { ..cy, name: "ann" }, cy],
+    [al, cy, Entry { ..cy, name: "di" }],
+  )
+
+  expect check_scan(edit reference, rows, scan, wrong) fails :wrong_scan
+  expect check_scan(edit reference, rows, Scan { after: 6, range: none }, [al]) fails :wrong_scan
+}

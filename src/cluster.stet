@@ -1,12 +1,13 @@
 // The nodes and the importer together, with the audit watching each step. It knows nothing of time
 // or chance, so its caller chooses what happens next.
 import ./audit
+import ./history { Scan }
 import ./importer { Importer }
 import ./messages { Address, Envelope }
 import ./names
 import ./node { Node, NodeCount }
 import ./policy { Load, NodeId, Threshold }
-import ./shard { Row }
+import ./shard { Entry, Row }
 
 // The parcels of one kind that have been sent, each counted once however often it's repeated.
 pub data Tally { parcels: Size = 0, rows: Size = 0 }
@@ -17,22 +18,28 @@ pub data Moved {
   split: Tally = Tally {},    // From a crowded node to its recruit.
 }
 
+// The scans that have passed the audit, their rows, and the most nodes that gave rows to one.
+pub data Scanned { scans: Size = 0, rows: Size = 0, most_nodes: Size = 0 }
+
 pub type Cluster {
   first_threshold: Threshold,
   pub readonly nodes: List<Node>,
   pub readonly importer: Importer,
   pub readonly stored_rows: Int = 0,
   pub readonly moved: Moved = Moved {},
+  pub readonly scanned: Scanned = Scanned {},
+  reference: audit.Reference = audit.Reference(),
 }
 
 pub fn Cluster.new(
   node_count: NodeCount,
   first_threshold: Threshold,
   take rows: List<Row>,
+  take scans: List<Scan> = [],
 ) -> Cluster {
   ranges = names.even_ranges(node_count)
   nodes = List.filled_by(node_count, id => Node(id, node_count, first_threshold, ranges[id]))
-  Cluster { first_threshold, nodes, importer: Importer(rows) }
+  Cluster { first_threshold, nodes, importer: Importer(rows, scans) }
 }
 
 // Each of these three takes one step, and returns the messages that it sent.
@@ -70,6 +77,18 @@ pub fn Cluster.deliver(edit self, envelope: Envelope) -> List<Envelope> {
   @nodes[id].take_outbox()
 }
 
+// Audits the scans that have finished since the last call, and passes on each one's rows in turn.
+pub fn Cluster.take_scans<E>(edit self, on_scan: fn([Entry]) fails E) {
+  for listing in @importer.take_listings() {
+    scan = @importer.scans[@scanned.scans]
+    audit.check_scan(edit @reference, @importer.rows, scan, listing.entries)
+    @scanned.scans += 1
+    @scanned.rows += listing.entries.size
+    @scanned.most_nodes = max(@scanned.most_nodes, listing.givers.size)
+    on_scan(listing.entries)
+  }
+}
+
 // Enough of a node to tell whether a step has changed its holdings.
 data Glance { load: Load?, has_parcel: Bool }
 
@@ -103,7 +122,7 @@ pub fn Cluster.loads(self) -> List<Load> { in_order(@nodes.filter_map(node => no
 
 fn in_order(loads: [Load]) -> List<Load> { loads.sorted_by(load => load.range.low[..]) }
 
-// True if the import is in, no move is under way, and none is due.
+// True if every line is done, no move is under way, and none is due.
 pub fn Cluster.is_settled(self) -> Bool {
   @importer.is_done()
     and @nodes.all(node => node.role is :free and node.holdings.parcel is none)

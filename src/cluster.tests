@@ -1,7 +1,7 @@
 // These play the worst network that they can. Any message that was ever sent may arrive at any
 // time, any number of times or never, and any node may restart between two steps.
 import random
-import ./messages { Move, Step }
+import ./messages { Move, Page, Step }
 import ./ranges { Range }
 import ./shard { Shard }
 
@@ -211,4 +211,18 @@ test "the final audit checks the ranges too" {
   var cluster = cluster_with([9, 5, 1, 0])
   cluster.nodes[3] = Node(3, 4, 4, Range { low: "u", high: none })
   expect cluster.audit() fails :gap
+}
+
+test "a wrong scan fails the audit, and isn't passed on" {
+  whole = Range { low: "", high: none }
+  var cluster = Cluster(1, 4, [], [Scan { after: 0, range: whole }])
+  _ = cluster.tick(:importer)
+  page = Page { node: 0, range: whole, entries: [Entry { name: "al", value: "" }] }
+  _ = cluster.deliver(Envelope {
+    from: :node(0),
+    to: :importer,
+    message: :page(0, Frozen.of(page)),
+  })
+
+  expect cluster.take_scans(_ => panic("it was passed on")) fails :wrong_scan
 }

@@ -60,7 +60,7 @@ fn main() -> u8 {
   }
 
   options = cli.read<Options>("ranges") catch e { return cli.report(e) }
-  outcome = simulation.run(options.settings()) catch violation {
+  outcome = simulation.run(options.settings(), _ => {}) catch violation {
     return io.report(3, "ranges: a rule was broken: {violation.message}")
   }
 

@@ -41,7 +41,7 @@ test "each option reaches the simulation" with scenarios {
     seed: 7,
   }
 
-  expected = summary.describe(simulation.run(settings))
+  expected = summary.describe(simulation.run(settings, _ => {}))
   with_tool(() => {
     directory = "--nodes 5 --threshold 3 --rows 70 --hot ck --skew 80"
     faults = "--loss 15 --repeat 25 --late 4 --crash 6 --seed 7"

@@ -1,12 +1,15 @@
-// Runs an import on a cluster in simulated time, with crashes and message faults throughout.
+// Runs an import or a replay on a cluster in simulated time, with crashes and message faults
+// throughout.
 import random
 import ./audit
 import ./cluster { Cluster }
+import ./history { History }
 import ./messages { Address, Envelope }
 import ./names { Letters }
 import ./network { Faults, Network, Percent, Traffic, happens }
 import ./node { NodeCount }
 import ./policy { NodeId, Threshold }
+import ./shard { Entry }
 import ./timeline { Timeline }
 
 pub type Patience = Duration where it > 0s, "has to be more than 0"
@@ -18,6 +21,7 @@ pub data Settings {
   hot: Letters,
   skew: Percent,
   is_sorted: Bool,
+  replay: History? = none,  // This takes the place of the rows that the four above would make up.
   faults: Faults,
   crash: Percent,
   patience: Patience,
@@ -51,7 +55,8 @@ type Simulation {
 }
 
 // The same settings always give the same outcome. It fails if the audit finds a broken rule.
-pub fn run(settings: Settings) -> Outcome {
+// `on_scan` gets the rows of each scan in turn, once they have passed the audit.
+pub fn run<E>(take settings: Settings, on_scan: fn([Entry]) fails E) -> Outcome {
   // Settled or stalled, the cluster that's returned has passed the final audit.
   claim if succeeds {
     last Cluster.audit(audited) returned _ and identical(audited, result.cluster)
@@ -67,10 +72,12 @@ pub fn run(settings: Settings) -> Outcome {
     audit.check_ranges never failed
       and audit.check_rows never failed
       and audit.check_recruit never failed
+      and audit.check_scan never failed
   }
 
+  patience = settings.patience
   var simulation = Simulation(settings)
-  is_settled = simulation.run_until_settled(settings.patience)
+  is_settled = simulation.run_until_settled(patience, on_scan)
   elapsed = simulation.timeline.now
   if is_settled { simulation.deliver_stragglers() }
   simulation.cluster.audit()
@@ -78,14 +85,19 @@ pub fn run(settings: Settings) -> Outcome {
   Outcome { is_settled, elapsed, cluster, traffic: network.traffic, crashes }
 }
 
-fn Simulation.new(settings: Settings) -> Simulation {
+fn make_up_history(settings: Settings) -> History {
   // The rows have a stream of their own, so that a seed imports the same names under any faults.
   var name_rng = random.stream(settings.seed, 0)
   var rows = names.make_rows(edit name_rng, settings.rows, settings.hot, settings.skew)
   if settings.is_sorted { rows.sort_with((a, b) => a.name < b.name) }
+  History { rows }
+}
 
+fn Simulation.new(take settings: Settings) -> Simulation {
+  work = settings.replay.take() else make_up_history(settings)
+  History { rows, scans } = take work
   var simulation = Simulation {
-    cluster: Cluster(settings.nodes, settings.threshold, rows),
+    cluster: Cluster(settings.nodes, settings.threshold, rows, scans),
     network: Network(settings.faults, random.stream(settings.seed, 1)),
     rng: random.stream(settings.seed, 2),
     crash_chance: settings.crash,
@@ -101,8 +113,12 @@ fn Simulation.new(settings: Settings) -> Simulation {
   simulation
 }
 
-// Returns false if no row is confirmed and no parcel is packed for as long as `patience`.
-fn Simulation.run_until_settled(edit self, patience: Patience) -> Bool {
+// Returns false if no line is finished and no parcel is packed for as long as `patience`.
+fn Simulation.run_until_settled<E>(
+  edit self,
+  patience: Patience,
+  on_scan: fn([Entry]) fails E,
+) -> Bool {
   var progress = (0, @cluster.moved), progress_time = 0s
   loop {
     match @timeline.advance() else panic("an inspection is always scheduled") {
@@ -113,8 +129,9 @@ fn Simulation.run_until_settled(edit self, patience: Patience) -> Bool {
         @send_all(@cluster.restart(id))
       }
       :inspection => {
+        @cluster.take_scans(on_scan)
         if @cluster.is_settled() { return true }
-        latest = (@cluster.importer.confirmed_count(), @cluster.moved)
+        latest = (@cluster.importer.lines_done(), @cluster.moved)
         if latest != progress {
           progress = latest
           progress_time = @timeline.now

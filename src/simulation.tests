@@ -1,4 +1,6 @@
+import ./history { Scan }
 import ./messages { Move }
+import ./ranges { Range }
 import ./shard { Row }
 
 fn stormy() -> Settings {
@@ -16,15 +18,19 @@ fn stormy() -> Settings {
   }
 }
 
+fn outcome_of(settings: Settings) -> Outcome {
+  run(settings, _ => {})
+}
+
 fn expect_balanced(settings: Settings) {
-  outcome = run(settings)
+  outcome = outcome_of(settings)
   counts = outcome.cluster.loads().map(load => load.rows)
   expect outcome.is_settled and counts.size == settings.nodes and counts.sum() == settings.rows
   expect counts.all(rows => rows <= settings.threshold or counts.all(other => rows < 8 * other))
 }
 
 test "a stormy run has every kind of fault and move, and competing moves that give up" {
-  outcome = run(stormy())
+  outcome = outcome_of(stormy())
   (traffic, moved) = (outcome.traffic, outcome.cluster.moved)
   expect traffic.lost > 0 and traffic.repeated > 0 and traffic.late > 0
   expect outcome.crashes.total > outcome.crashes.in_moves > 0
@@ -77,7 +83,7 @@ test "a run passes its audit even if the faults are too bad to finish" (
   loss: Percent,
   crash: Percent,
 ) {
-  outcome = run(Settings { ..sample.settings(loss, crash), patience: 3s })
+  outcome = outcome_of(Settings { ..sample.settings(loss, crash), patience: 3s })
   expect outcome.cluster.importer.confirmed_count() <= outcome.cluster.stored_rows <= sample.rows
 }
 
@@ -86,13 +92,13 @@ test "nodes that crash at every other step still settle" {
 }
 
 test "a run that can't make progress gives up" {
-  outcome = run(Settings { ..stormy(), faults: Faults { loss: 100 }, patience: 5s })
+  outcome = outcome_of(Settings { ..stormy(), faults: Faults { loss: 100 }, patience: 5s })
   expect not outcome.is_settled and outcome.elapsed == 5s and outcome.cluster.stored_rows == 0
 }
 
 test "a seed repeats its run, and another seed doesn't" {
-  expect run(stormy()).traffic == run(stormy()).traffic
-  expect run(stormy()).traffic != run(Settings { ..stormy(), seed: 2 }).traffic
+  expect outcome_of(stormy()).traffic == outcome_of(stormy()).traffic
+  expect outcome_of(stormy()).traffic != outcome_of(Settings { ..stormy(), seed: 2 }).traffic
 }
 
 // A simulation that hasn't begun, on a network with no faults, with nothing on its timeline.
@@ -189,7 +195,7 @@ test "a node comes back from a crash by restarting, and asks the others for news
   simulation.down.add(3)
   simulation.timeline.schedule(0s, :restart(3))
   simulation.timeline.schedule(0s, :inspection)
-  expect not simulation.run_until_settled(1ms) and simulation.down.is_empty()
+  expect not simulation.run_until_settled(1ms, _ => {}) and simulation.down.is_empty()
 
   // It sends its news to 7 nodes and the importer, and a hello to 7 nodes, who each answer.
   expect simulation.network.traffic.sent == 8 + 7 + 7
@@ -223,7 +229,7 @@ test "the names follow the seed, the letters and the skew, and not the faults" {
 
 test "confirmed rows renew the patience" {
   calm = Settings { ..stormy(), nodes: 1, rows: 2000, faults: Faults { loss: 20 }, crash: 0 }
-  outcome = run(Settings { ..calm, patience: 200ms })
+  outcome = outcome_of(Settings { ..calm, patience: 200ms })
   expect outcome.is_settled and outcome.elapsed > 400ms
 }
 
@@ -234,5 +240,12 @@ test "packed parcels renew the patience too, after the last row is confirmed" {
     simulation.deliver(Envelope { from: :importer, to: :node(0), message: :store(row) })
   }
 
-  expect simulation.run_until_settled(150ms) and simulation.timeline.now > 300ms
+  expect simulation.run_until_settled(150ms, _ => {}) and simulation.timeline.now > 300ms
+}
+
+test "finished scans renew the patience" {
+  scans = List.filled(100, Scan { after: 0, range: Range { low: "", high: none } })
+  calm = Settings { ..stormy(), replay: History { scans }, faults: Faults {}, crash: 0 }
+  outcome = outcome_of(Settings { ..calm, patience: 300ms })
+  expect outcome.is_settled and outcome.elapsed > 3s and outcome.cluster.scanned.scans == 100
 }
