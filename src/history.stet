@@ -1,9 +1,67 @@
-// The work that the importer is given.
+// The work that the importer is given, and how it's read from a replay's file.
 import ./ranges { Range }
 import ./shard { Row }
 
 // `rows` are the puts and deletes.
 pub data History { rows: List<Row> = [], scans: List<Scan> = [] }
 
-// `after` is how many puts and deletes come before it. It has no range if it ends before any name.
+// `after` is how many puts and deletes come before it. It has no range if no name could be in it.
 pub data Scan { after: Size, range: Range? }
+
+pub table Mistake | message: LogLine {
+  not_utf8        | "this isn't UTF-8"
+  unknown_command | "the command has to be put, delete or scan"
+  no_name         | "the name is empty or missing"
+  too_many_fields | "there are too many fields"
+}
+
+// Lines are numbered from 1, and empty ones count.
+pub data BadLine { number: Size, mistake: Mistake }
+
+// Fails with the first line that has a mistake.
+pub fn parse(file: [u8]) -> History {
+  var history = History {}, number = 0
+  var rest: [u8]? = file.strip_prefix("\u{feff}") else file
+  while rest is some(unread) {
+    (line, after) = unread.cut('\n')
+    number += 1
+
+    // At the file's end, a CR is part of the last field.
+    without_ending = if after is none { line } else { line.strip_suffix("\r") else line }
+    history.add_line(without_ending) catch mistake { fail BadLine { number, mistake } }
+    rest = after
+  }
+
+  history
+}
+
+fn History.add_line(edit self, line: [u8]) {
+  if line.is_empty() { return }
+  text = line.utf8() else fail Mistake.not_utf8
+  fields = text.split('\t').list()
+
+  // A field that's left out means the same as an empty one.
+  (first, second) = (fields.get(1) else "", fields.get(2) else "")
+  match fields[0] {
+    "put" if fields.size <= 3 => @add_row(first, second)
+    "delete" if fields.size <= 2 => @add_row(first, none)
+    "scan" if fields.size <= 3 =>
+      @scans.push(Scan { after: @rows.size, range: range_between(first, second) })
+    "put" | "delete" | "scan" => fail Mistake.too_many_fields
+    else => fail Mistake.unknown_command
+  }
+}
+
+fn History.add_row(edit self, name: Str, value: Str?) {
+  if name.is_empty() { fail Mistake.no_name }
+  @rows.push(Row { name, number: @rows.size, value })
+}
+
+fn range_between(from: Str, to: Str) -> Range? {
+  claim every name: Text {
+    (result is some(range) and range.covers(name)) == (from <= name and (to == "" or name < to))
+  }
+
+  if to.is_empty() { return Range { low: from, high: none } }
+  if from < to { Range { low: from, high: to } } else { none }
+}
