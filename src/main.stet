@@ -1,6 +1,9 @@
-// Reads the settings from the command line, runs one simulation, and prints its summary.
+// Reads the settings from the command line, runs one simulation, and prints its scans and summary.
 import cli
 import io
+import system
+import ./audit
+import ./history { History }
 import ./names { Letters }
 import ./network { Faults, Percent }
 import ./node { NodeCount }
@@ -17,6 +20,7 @@ data Options {
   hot: Letters = "msb",  // the letters that names pile up under, one after another
   skew: Percent = 90,  // the share of names that are put under those letters
   sorted: Bool,  // import in alphabetical order
+  replay: cli.FileOrDash?,  // do this file's puts, deletes and scans, and make up no rows
   loss: Percent = 10,  // the chance that a message is lost
   repeat: Percent = 5,  // the chance that a message arrives twice
   late: Percent = 2,  // the chance that a message takes up to 2s, and not 10ms
@@ -29,13 +33,14 @@ data Options {
 Options is cli.Cli {
   hot as "--hot LETTERS",
   skew as "--skew PERCENT",
+  replay as "--replay FILE",
   loss as "--loss PERCENT",
   repeat as "--repeat PERCENT",
   late as "--late PERCENT",
   crash as "--crash PERCENT"
 }
 
-fn Options.settings(self) -> Settings {
+fn Options.settings(self, take replay: History?) -> Settings {
   Settings {
     nodes: @nodes,
     threshold: @threshold,
@@ -43,6 +48,7 @@ fn Options.settings(self) -> Settings {
     hot: @hot,
     skew: @skew,
     is_sorted: @sorted,
+    replay,
     faults: Faults { loss: @loss, repeat: @repeat, late: @late },
     crash: @crash,
     patience: @patience,
@@ -50,9 +56,29 @@ fn Options.settings(self) -> Settings {
   }
 }
 
+// The options for made-up rows that were given. Options can't tell, if one has its default value.
+fn options_for_made_up_rows() -> List<Str> {
+  ["--rows", "--hot", "--skew", "--sorted"].filter(option => {
+    Env.args().any(argument => argument.cut('=').0 == option)
+  })
+}
+
+fn Options.read_replay(self) -> History? {
+  file = try @replay
+  clashing = options_for_made_up_rows()
+  if not clashing.is_empty() {
+    names = system.unquoted_line(clashing.join(" or "))
+    fail cli.invalid("ranges", "--replay can't be used with {names}")
+  }
+
+  history.parse(io.reader_or_stdin(file.path()).read_all())
+}
+
 fn main() -> u8 {
   // A broken rule always exits with 3, and prints no summary.
-  claim if simulation.run failed _ { result == 3 and summary.describe never called }
+  claim if simulation.run failed audit.Violation(_) {
+    result == 3 and summary.describe never called
+  }
 
   // The summary, with its "Audit" line, only describes the outcome of a run that passed its audit.
   claim before summary.describe(described) {
@@ -60,17 +86,25 @@ fn main() -> u8 {
   }
 
   options = cli.read<Options>("ranges") catch e { return cli.report(e) }
-  outcome = simulation.run(options.settings(), _ => {}) catch violation {
-    return io.report(3, "ranges: a rule was broken: {violation.message}")
+  replay = options.read_replay() catch e {
+    return match e {
+      cli.Error(clash) => cli.report(clash)
+      io.Error(reason) => io.report(2, "ranges: {reason}")
+      history.BadLine(line) => io.report(2, "ranges: line {line.number}: {line.mistake.message}")
+    }
   }
 
-  if options.quiet {
-    return if outcome.is_settled { 0 } else { io.report(1, "ranges: stalled") }
+  var is_settled = false
+  io.with_stdout(add => {
+    outcome = simulation.run(options.settings(replay), scan => add(summary.describe_scan(scan)))
+    if not options.quiet { add(summary.describe(outcome)) }
+    is_settled = outcome.is_settled
+  }) catch e {
+    return match e {
+      audit.Violation(violation) => io.report(3, "ranges: a rule was broken: {violation.message}")
+      io.Error(reason) => io.report(4, "ranges: output was lost: {reason}")
+    }
   }
 
-  io.with_stdout(add => add(summary.describe(outcome))) catch e {
-    return io.report(4, "ranges: output was lost: {e}")
-  }
-
-  if outcome.is_settled { 0 } else { 1 }
+  if is_settled { 0 } else if options.quiet { io.report(1, "ranges: stalled") } else { 1 }
 }

@@ -1,5 +1,5 @@
 // These tests run the real main on a simulated machine.
-import server/scenarios { CommandResult, run_command }
+import server/scenarios { CommandResult, run_command, write_file }
 
 fn with_tool(scene: fn()) { scenarios.run(main, autostart: false, scene) }
 
@@ -81,5 +81,77 @@ test "a setting that's out of range is refused" with scenarios {
     result = run_command(option)
     expect result.exit_code == 2 and result.stdout == ""
     expect result.stderr.starts_with("ranges: {option.cut(' ').0}")
+  })
+}
+
+// Replays these lines from work.tsv. A space stands for a tab, and a comma ends a line.
+fn replay(lines: Str, options: Str = "--quiet") -> CommandResult {
+  write_file("work.tsv", as_lines(lines))
+  run_command("--replay work.tsv {options}")
+}
+
+fn as_lines(text: Str) -> Text { text.replace(", ", "\n").replace(" ", "\t") + "\n" }
+
+test "a replay's scans see the puts and deletes before them" with scenarios {
+  with_tool(() => {
+    result = replay(
+      "put miller 555-0101, put adams 555-0102, put smith 555-0103, put moore 555-0104, scan m n, "
+        + "put miller 555-0199, delete moore, delete nobody, scan m n, scan"
+    )
+
+    expect result == CommandResult {
+      stdout: "miller\t555-0101\nmoore\t555-0104\n2 rows\n"
+        + "miller\t555-0199\n1 row\n"
+        + "adams\t555-0102\nmiller\t555-0199\nsmith\t555-0103\n3 rows\n",
+    }
+  })
+}
+
+test "a replay from standard input keeps its fields, and sorts by bytes" with scenarios {
+  input = "scan\r\nput\tadam\t1\r\n\r\nput\tZoe\t2\nput\tvan der Berg\troom 4 \nput\tÉmile\t3\n"
+    + "put\tadams\nput\t007\t\n\n"
+    + "scan\t\tadam\nscan\tadam\tadams\nscan\tadams\t\nscan\tv\nscan\tadam\tadam\nscan\tz\ta"
+
+  with_tool(() => {
+    expect run_command("--replay - --quiet --nodes 3 --threshold 1", input) == CommandResult {
+      stdout: "0 rows\n007\t\nZoe\t2\n2 rows\nadam\t1\n1 row\n"
+        + "adams\t\nvan der Berg\troom 4 \nÉmile\t3\n3 rows\n"
+        + "van der Berg\troom 4 \nÉmile\t3\n2 rows\n0 rows\n0 rows\n",
+    }
+  })
+}
+
+fn expect_refusal(result: CommandResult, words: Str) {
+  expect result.exit_code == 2 and result.stdout == "" and result.stderr.contains(words)
+}
+
+test "a replay that can't be read is refused before any of it runs" with scenarios {
+  with_tool(() => {
+    expect_refusal(replay("scan, , put ann 1 extra, get ann", ""), "line 3")
+    expect_refusal(run_command("--replay -", concat(["scan\nput\t", [0xff]])), "line 2")
+    expect_refusal(run_command("--replay missing.tsv"), "missing.tsv")
+  })
+}
+
+test "a replay refuses the options for made-up rows, even at their defaults" with scenarios {
+  with_tool(() => {
+    for option in ["--sorted", "--rows 10000", "--hot msb", "--skew 90"] {
+      expect_refusal(replay("put ann 1, scan", option), option.cut(' ').0)
+    }
+
+    expect_refusal(
+      replay("scan", "--sorted --rows=5"),
+      "--replay can't be used with --rows or --sorted",
+    )
+  })
+}
+
+test "a stalled replay prints the scans before the first unfinished one" with scenarios {
+  with_tool(() => {
+    options = "--quiet --loss 100 --patience 2s"
+    stalled = CommandResult { exit_code: 1, stderr: "ranges: stalled\n" }
+    expect replay("put ann 1, scan", options) == stalled
+    expect replay("scan b a, scan, scan b a", options)
+      == CommandResult { ..stalled, stdout: "0 rows\n" }
   })
 }

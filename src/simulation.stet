@@ -1,5 +1,6 @@
 // Runs an import or a replay on a cluster in simulated time, with crashes and message faults
 // throughout.
+import io
 import random
 import ./audit
 import ./cluster { Cluster }
@@ -56,7 +57,7 @@ type Simulation {
 
 // The same settings always give the same outcome. It fails if the audit finds a broken rule.
 // `on_scan` gets the rows of each scan in turn, once they have passed the audit.
-pub fn run<E>(take settings: Settings, on_scan: fn([Entry]) fails E) -> Outcome {
+pub fn run(take settings: Settings, on_scan: fn([Entry]) fails io.Error) -> Outcome {
   // Settled or stalled, the cluster that's returned has passed the final audit.
   claim if succeeds {
     last Cluster.audit(audited) returned _ and identical(audited, result.cluster)

@@ -3,6 +3,7 @@ import unicode
 import ./cluster { Cluster, Moved }
 import ./names
 import ./network { Traffic }
+import ./shard { Entry }
 import ./simulation { Crashes, Outcome }
 
 const bar_width = 30
@@ -20,6 +21,13 @@ pub fn describe(outcome: Outcome) -> Text {
     Audit     no gap or overlap, each row stored once, no needless recruit
 
     """
+}
+
+pub fn describe_scan(entries: [Entry]) -> Text {
+  var text = ""
+  for entry in entries { text.add("{entry.name}\t{entry.value}\n") }
+  text.add("{entries.size.with_noun("row")}\n")
+  text
 }
 
 // One line for each range, in alphabetical order.

@@ -56,3 +56,8 @@ test "a run that stalls in the middle of a move accounts for every row" {
 
     """
 }
+
+test "a scan's count has commas" {
+  entries = List.filled(1200, Entry { name: "al", value: "" })
+  expect describe_scan(entries) == "al\t\n".repeat(1200) + "1,200 rows\n"
+}
