@@ -155,3 +155,50 @@ test "a stalled replay prints the scans before the first unfinished one" with sc
       == CommandResult { ..stalled, stdout: "0 rows\n" }
   })
 }
+
+test "a replay's report follows its scans, and counts no deleted or replaced row" with scenarios {
+  with_tool(() => {
+    result = replay(
+      "put al 1, put bo 2, put cy 3, put jo 4, put ty 5, put al 6, delete bo, delete jo, "
+        + "scan, scan b, delete cy, put di 7",
+      "--nodes 3 --loss 0 --repeat 0 --late 0 --crash 0",
+    )
+
+    expect result == CommandResult {
+      stdout: "al\t6\ncy\t3\nty\t5\n3 rows\ncy\t3\nty\t5\n2 rows\n" + """
+        node  from     rows
+           0  (start)     2  ##############################
+           1  i           0
+           2  r           1  ###############
+
+        Result    settled after 0.20s of simulated time, with 3 rows
+        Balance   0 to 2 rows a node; with no moves, up to 2
+        Moves     0 slides and 0 recruits, from 0 attempts
+        Moved     0 rows: 0 slid, 0 from recruits, 0 to recruits
+        Scans     2 scans gave 5 rows, from at most 2 nodes each
+        Messages  87 sent: 0 lost, 0 repeated, 0 late
+        Crashes   0, with 0 in the middle of a move
+        Audit     no gap or overlap, each row stored once, no needless recruit
+
+        """,
+    }
+  })
+}
+
+test "a stalled replay's report counts its lines" with scenarios {
+  with_tool(() => {
+    result = replay("scan b a, put al, delete al, scan", "--loss 100 --patience 2s")
+    expect result.exit_code == 1
+      and result.stderr == ""
+      and result.stdout.starts_with("0 rows\nnode")
+    expect result.stdout.contains("with 1 of 4 lines done and 0 rows between nodes\n")
+    expect result.stdout.contains("Scans     1 scan gave 0 rows, from at most 0 nodes each\n")
+  })
+}
+
+test "an empty replay settles, and has a Scans line" with scenarios {
+  with_tool(() => {
+    result = run_command("--replay -")
+    expect result.exit_code == 0 and result.stdout.contains("\nScans     0 scans gave 0 rows")
+  })
+}

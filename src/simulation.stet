@@ -35,6 +35,7 @@ pub data Outcome {
   cluster: Cluster,
   traffic: Traffic,
   crashes: Crashes,
+  is_replay: Bool = false,
 }
 
 pub data Crashes { total: Size = 0, in_moves: Size = 0 }
@@ -76,14 +77,14 @@ pub fn run(take settings: Settings, on_scan: fn([Entry]) fails io.Error) -> Outc
       and audit.check_scan never failed
   }
 
-  patience = settings.patience
+  (patience, is_replay) = (settings.patience, settings.replay is not none)
   var simulation = Simulation(settings)
   is_settled = simulation.run_until_settled(patience, on_scan)
   elapsed = simulation.timeline.now
   if is_settled { simulation.deliver_stragglers() }
   simulation.cluster.audit()
   Simulation { cluster, network, crashes, .. } = take simulation
-  Outcome { is_settled, elapsed, cluster, traffic: network.traffic, crashes }
+  Outcome { is_settled, elapsed, cluster, traffic: network.traffic, crashes, is_replay }
 }
 
 fn make_up_history(settings: Settings) -> History {

@@ -1,6 +1,6 @@
 // Describes a finished run: who holds what, how even that is, and what it cost.
 import unicode
-import ./cluster { Cluster, Moved }
+import ./cluster { Cluster, Moved, Scanned }
 import ./names
 import ./network { Traffic }
 import ./shard { Entry }
@@ -10,12 +10,13 @@ const bar_width = 30
 
 pub fn describe(outcome: Outcome) -> Text {
   cluster = outcome.cluster
+  scans_line = if outcome.is_replay { "\nScans     {scans(cluster.scanned)}" } else { "" }
   """
     {chart(cluster)}
     Result    {result(outcome)}
-    Balance   {balance(cluster)}
+    Balance   {balance(outcome)}
     Moves     {moves(cluster)}
-    Moved     {rows_moved(cluster.moved)}
+    Moved     {rows_moved(cluster.moved)}{scans_line}
     Messages  {messages(outcome.traffic)}
     Crashes   {crashes(outcome.crashes)}
     Audit     no gap or overlap, each row stored once, no needless recruit
@@ -51,33 +52,44 @@ fn chart(cluster: Cluster) -> Text {
 fn result(outcome: Outcome) -> Text {
   cluster = outcome.cluster
   time = "{outcome.elapsed.float_seconds().to_fixed(2)}s of simulated time"
-  total = cluster.importer.rows.size.with_noun("row")
-  if outcome.is_settled { return "settled after {time}, with {total}" }
+  if outcome.is_settled {
+    return "settled after {time}, with {cluster.stored_rows.with_noun("row")}"
+  }
 
-  confirmed = cluster.importer.confirmed_count().with_commas()
+  (done, total) = (cluster.importer.lines_done().with_commas(), cluster.importer.line_count())
   in_parcels = cluster.stored_rows - cluster.nodes.sum(node => node.holdings.row_count())
-  "stalled after {time}, with {confirmed} of {total} confirmed"
-    + " and {in_parcels.with_commas()} between nodes"
+  progress = if outcome.is_replay {
+    "{done} of {total.with_noun("line")} done and {in_parcels.with_noun("row")}"
+  } else {
+    "{done} of {total.with_noun("row")} confirmed and {in_parcels.with_commas()}"
+  }
+
+  "stalled after {time}, with {progress} between nodes"
 }
 
-fn balance(cluster: Cluster) -> Text {
+fn balance(outcome: Outcome) -> Text {
+  cluster = outcome.cluster
   fewest = cluster.nodes.map(node => node.holdings.row_count()).min() else panic("no nodes")
   most = most_rows(cluster)
   ratio = if fewest > 0 { " ({(F64(most) / F64(fewest)).to_fixed(2)} to 1)" } else { "" }
   "{fewest.with_commas()} to {most.with_noun("row")} a node{ratio};"
-    + " with no moves, up to {most_rows_without_moves(cluster).with_commas()}"
+    + " with no moves, up to {most_rows_without_moves(outcome).with_commas()}"
 }
 
 fn most_rows(cluster: Cluster) -> Int {
   cluster.nodes.map(node => node.holdings.row_count()).max() else panic("no nodes")
 }
 
-// What the fullest node would hold of the whole import, if no boundary had ever moved.
-fn most_rows_without_moves(cluster: Cluster) -> Int {
-  ranges = names.even_ranges(cluster.nodes.size)
-  var counts = List.filled(ranges.size, 0)
-  for row in cluster.importer.rows {
-    counts[ranges.partition_point(range => range.low <= row.name) - 1] += 1
+// What the fullest node would hold of the rows left at the end, if no boundary had ever moved.
+fn most_rows_without_moves(outcome: Outcome) -> Int {
+  ranges = names.even_ranges(outcome.cluster.nodes.size)
+  var counts = List.filled(ranges.size, 0), seen = Set<Str>()
+  for row in reverse outcome.cluster.importer.rows {
+    // Made-up names never repeat, so they're spared the search.
+    is_last_of_name = not outcome.is_replay or seen.add(row.name)
+    if is_last_of_name and row.value is not none {
+      counts[ranges.partition_point(range => range.low <= row.name) - 1] += 1
+    }
   }
 
   counts.max() else panic("no nodes")
@@ -95,6 +107,11 @@ fn rows_moved(moved: Moved) -> Text {
   "{total.with_noun("row")}: {moved.slid.rows.with_commas()} slid,"
     + " {moved.vacated.rows.with_commas()} from recruits,"
     + " {moved.split.rows.with_commas()} to recruits"
+}
+
+fn scans(scanned: Scanned) -> Text {
+  "{scanned.scans.with_noun("scan")} gave {scanned.rows.with_noun("row")},"
+    + " from at most {scanned.most_nodes.with_noun("node")} each"
 }
 
 fn messages(traffic: Traffic) -> Text {
