@@ -2,6 +2,8 @@
 // time, any number of times or never, and any node may restart between two steps.
 import random
 import ./messages { Move, Page, Step }
+import ./model
+import ./summary
 import ./ranges { Range }
 import ./shard { Shard }
 
@@ -10,10 +12,17 @@ type Adversary {
   rng: random.Rng,
   in_flight: List<Envelope> = [],
   past_steps: List<Envelope> = [],  // Every message of every move so far.
+  past_lines: List<Envelope> = [],  // Every put, delete and scan so far, and every answer to one.
 }
 
 fn Adversary.post(edit self, take sent: List<Envelope>) {
   @past_steps.append(sent.filter(envelope => envelope.message is :move(_, _)))
+  @past_lines.append(
+    sent.filter(
+      envelope => envelope.message is :store(_) | :stored(_, _) | :scan(_, _) | :page(_, _)
+    )
+  )
+
   @in_flight.append(sent)
 }
 
@@ -115,6 +124,61 @@ test "those games include slides and recruits" {
   expect games.sum(moved => moved.slid.parcels) >= 10
   expect games.sum(moved => moved.vacated.parcels) >= 10
   expect games.all(moved => moved.vacated.parcels == moved.split.parcels)
+}
+
+// Delivers an old put, delete, scan or answer again. A request goes to any node, so it also reaches
+// the one that its name has moved to.
+fn Adversary.repeat_line(edit self) {
+  envelope = @rng.choice(@past_lines) else return
+  to: Address = if envelope.to is :importer {
+    :importer
+  } else {
+    :node(@rng.below(@cluster.nodes.size))
+  }
+
+  @post(@cluster.deliver(Envelope { ..envelope, to }))
+}
+
+// Returns how many scans finished while a parcel was on its way.
+fn play_replay(seed: Int, node_count: NodeCount, threshold: Threshold) -> Int {
+  var rng = random.new(seed), printed = "", scans_in_moves = 0
+  file = model.make_file(edit rng, 80)
+  work = history.parse(file)
+  var game = Adversary { cluster: Cluster(node_count, threshold, work.rows, work.scans), rng }
+  for step in 0..6000 {
+    if step % 8 == 0 { game.repeat_line() } else { game.misbehave() }
+    is_moving = game.cluster.nodes.any(node => node.holdings.parcel is not none)
+    game.cluster.take_scans(scan => {
+      printed.add(summary.describe_scan(scan))
+      if is_moving { scans_in_moves += 1 }
+    })
+  }
+
+  game.cluster.audit()
+  for _ in 0..200 {
+    if not game.cluster.is_settled() { game.behave() }
+  }
+
+  for _ in 0..200 { game.repeat_line() }
+  game.cluster.take_scans(scan => printed.add(summary.describe_scan(scan)))
+  game.cluster.audit()
+  expected = model.replay(file)
+  expect game.cluster.is_settled() and printed == expected.printed
+  expect game.cluster.stored_rows == expected.directory.size
+  scans_in_moves
+}
+
+test "no order of faults gives a wrong scan, or undoes a put or a delete" (
+  seed: Int,
+  node_count: FewNodes,
+  threshold: LowThreshold,
+) {
+  set_time_limit(120s)
+  _ = play_replay(seed, node_count, threshold)
+}
+
+test "those games include scans that finish in the middle of a move" {
+  expect List.filled_by(20, seed => play_replay(seed, 5, 1)).sum() >= 5
 }
 
 // Honest nodes never set the audit off, so the tests below forge messages to make them break a

@@ -1,5 +1,6 @@
 // These tests run the real main on a simulated machine.
 import server/scenarios { CommandResult, run_command, write_file }
+import ./model
 
 fn with_tool(scene: fn()) { scenarios.run(main, autostart: false, scene) }
 
@@ -201,4 +202,52 @@ test "an empty replay settles, and has a Scans line" with scenarios {
     result = run_command("--replay -")
     expect result.exit_code == 0 and result.stdout.contains("\nScans     0 scans gave 0 rows")
   })
+}
+
+fn expect_as_model(lines: [Text], options: Str) {
+  text = lines.join(", ")
+  expect replay(text, "--quiet {options}")
+    == CommandResult { stdout: model.replay(as_lines(text)).printed }
+}
+
+test "names that are put and deleted again and again, with every message repeated" with scenarios {
+  letters = ["a", "b", "c", "d", "e", "f", "g", "h"]
+  var lines = List<Text>()
+  for round in 1..=6 {
+    for letter in letters { lines.push("put m{letter} v{round}") }
+    for at in (round % 2)..8 by 2 { lines.push("delete m{letters[at]}") }
+    lines.push("put m{letters[round]} back{round}")
+    for at in 0..5 {
+      lines.push("put m{if round % 2 == 1 { "z" } else { "0" }}{round}{at} x")
+    }
+
+    lines.push("scan ma mi")
+  }
+
+  for letter in letters[1..] { lines.push("delete m{letter}") }
+  lines.push("scan ma mi")
+  faults = "--loss 20 --repeat 100 --late 50 --crash 5 --seed 3"
+  with_tool(() => expect_as_model(lines, "--nodes 5 --threshold 1 {faults}"))
+}
+
+test "a pile that's mostly deleted, and then another at the far end" with scenarios {
+  var lines = List<Text>()
+  for at in 0..300 {
+    lines.push("put b{at.zero_pad(3)} {at}")
+    if at % 100 == 99 { lines.push("scan b{(at - 2).zero_pad(3)}") }
+  }
+
+  for at in 0..300 {
+    if at % 50 != 0 { lines.push("delete b{at.zero_pad(3)}") }
+  }
+
+  lines.push("scan")
+  for at in 0..300 {
+    lines.push("put y{(at * 7 % 300).zero_pad(3)} {at}")
+    if at % 100 == 99 { lines.push("scan b200 y004") }
+  }
+
+  lines.push("scan")
+  faults = "--loss 40 --repeat 30 --late 20 --crash 10 --seed 11"
+  with_tool(() => expect_as_model(lines, "--nodes 8 --threshold 4 {faults}"))
 }

@@ -1,5 +1,7 @@
 import ./history { Scan }
 import ./messages { Move }
+import ./model
+import ./summary
 import ./ranges { Range }
 import ./shard { Row }
 
@@ -248,4 +250,41 @@ test "finished scans renew the patience" {
   calm = Settings { ..stormy(), replay: History { scans }, faults: Faults {}, crash: 0 }
   outcome = outcome_of(Settings { ..calm, patience: 300ms })
   expect outcome.is_settled and outcome.elapsed > 3s and outcome.cluster.scanned.scans == 100
+}
+
+// Replays a made-up file, and returns what it printed and what the model says.
+fn replay_sample(sample: Sample, settings: Settings) -> (Outcome, Text, model.Model) {
+  var rng = random.new(sample.seed), printed = ""
+  file = model.make_file(edit rng, sample.rows)
+  replay = Settings { ..settings, threshold: 1 + sample.threshold % 3, replay: history.parse(file) }
+  outcome = run(replay, scan => printed.add(summary.describe_scan(scan)))
+  (outcome, printed, model.replay(file))
+}
+
+test "every replay prints what one sorted list would, and ends with its rows" (
+  sample: Sample,
+  loss: Survivable,
+  crash: FewCrashes,
+) {
+  set_time_limit(120s)
+  (outcome, printed, expected) = replay_sample(sample, sample.settings(loss, crash))
+  expect outcome.is_settled and printed == expected.printed
+  directory = outcome.cluster.loads().flat_map(load => {
+    kept = outcome.cluster.nodes[load.node].holdings.shard else panic("a load has a shard")
+    kept.rows.iter().map((name, version) => (copy name, copy version.value))
+  })
+
+  expect directory == expected.directory
+}
+
+test "a replay that stalls has printed only its first scans, each whole" (
+  sample: Sample,
+  loss: Percent,
+  crash: Percent,
+) {
+  (_, printed, expected) =
+    replay_sample(sample, Settings { ..sample.settings(loss, crash), patience: 500ms })
+
+  expect expected.printed.starts_with(printed)
+  expect printed.is_empty() or printed.ends_with(" rows\n") or printed.ends_with("1 row\n")
 }
