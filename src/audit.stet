@@ -75,6 +75,7 @@ pub fn check_rows(nodes: [Node], importer: Importer) {
 
   // For each name that was sent, the index of its last confirmed row.
   var unseen = Map<Str, Int?>()
+  unseen.reserve(sent.size)
   var in_doubt = List<Int>()
   for index, row in sent {
     if importer.is_confirmed(index) {

@@ -60,6 +60,13 @@ pub fn Shard.insert(edit self, row: Row) -> ignorable Bool {
       old @last_delete
     }
 
+  // Nearly every put is new, so it's quicker to undo the odd one than to search twice for each.
+  if row.number > @last_delete and row.version() is some(version) {
+    displaced = @rows.put(row.name, version)
+    if displaced is some(kept) and kept.number >= row.number { _ = @rows.put(row.name, kept) }
+    return true
+  }
+
   if row.number <= @latest(row.name) { return row.value is none or @rows.has(row.name) }
   if row.version() is some(version) {
     _ = @rows.put(row.name, version)
