@@ -85,6 +85,11 @@ fn main() -> u8 {
     last simulation.run returned audited and identical(audited, described)
   }
 
+  // Only the rows of a scan that has just passed the audit are printed.
+  claim before summary.describe_scan(printed) {
+    last audit.check_scan(_, _, _, audited) returned _ and audited == printed
+  }
+
   options = cli.read<Options>("ranges") catch e { return cli.report(e) }
   replay = options.read_replay() catch e {
     return match e {

@@ -160,6 +160,15 @@ pub fn Node.receive(edit self, from: Address, message: Message) {
         and (row.value is none or @holdings.stored(name) is not none))
   }
 
+  // Free or busy, a node that serves the start of a scan answers it, for all of it that it serves.
+  claim if message is :scan(number, wanted) and @holdings.serves(wanted.low) {
+    @memory.outbox.last()?.message is some(:page(answered, page))
+      and answered == number
+      and every name: Text {
+        page.range.covers(name) == (wanted.covers(name) and @holdings.serves(name))
+      }
+  }
+
   // A parcel is taken at most once, however many copies arrive and however late.
   claim if message is :move(move, :parcel(_)) {
     identical(@holdings, old @holdings)
