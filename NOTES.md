@@ -23,11 +23,13 @@
   answers scans.
 - A delete is only sent once every earlier put is confirmed. Later lines go ahead meanwhile.
 - Scans run one at a time, and ask one node after another. A scan waits for the earlier puts and deletes
-  in its range, and later ones in its range wait for it. One whose TO is at or before FROM asks nobody.
+  in its range, and a later one waits until the scan has read past its name. A scan whose TO is at or
+  before FROM asks nobody.
 - A scan is printed as soon as it has passed the audit, so a run that exits with 3 may have printed some.
 - The `Scans` line counts finished scans. A node with no rows in a scan's range didn't give it any, and
   one that gave rows twice counts once.
 - Deleted rows count in no load and no row count, "Moved" included.
+- A replay's `Result` line gives the rows left at the end, or the lines done if it stalled.
 - A CR is part of its field unless an LF follows it. `--replay` refuses `--rows`, `--hot` and `--skew`
   even at their default values.
 - A node also makes a move when news shows that one is due, and not only as it crosses a threshold.

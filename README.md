@@ -2,7 +2,8 @@
 
 Simulated nodes keep a sorted directory balanced, with one unbroken range apiece. The command imports
 names that pile up under a few letters, runs the nodes' competing moves through crashes and lost,
-repeated and late messages, and reports the balance and the rows moved.
+repeated and late messages, and reports the balance and the rows moved. It can also replay your own
+history of puts, deletes and scans.
 
     stet build -o tmp/ranges
     tmp/ranges
@@ -37,13 +38,61 @@ Audit     no gap or overlap, each row stored once, no needless recruit
     tmp/ranges --help
 
 The same options always give the same run. The exit code is 0 if the nodes settled, 1 if the faults
-were so bad that they stalled, 2 for a wrong option, 3 if the audit found a broken rule, and 4 if the
-summary couldn't be written. A closed pipe ends it quietly with 141. A panic, or `--help` that couldn't
-be written, gives 101, and memory that the system refuses gives 102.
+were so bad that they stalled, 2 for a wrong option or replay file, 3 if the audit found a broken rule,
+and 4 if the output couldn't be written. A closed pipe ends it quietly with 141. A panic, or `--help`
+that couldn't be written, gives 101, and memory that the system refuses gives 102. `--quiet` leaves out
+the report, and a run that stalls then says so on standard error.
 
 A million rows take about 3 seconds. Nodes cost more, since each hears from all of the others: 100 take
 under a second, and 500 about 20 seconds. Memory grows with the square of their number, to 0.5 GB for
-1,000 nodes and 2 GB for 2,000.
+1,000 nodes and 2 GB for 2,000. `--nodes` has no limit, but 10,000 would need about 50 GB.
+
+## Replaying your own directory
+`--replay FILE` takes its work from a UTF-8 file, or from standard input for `-`. Single tabs separate
+the fields, which are kept exactly. Lines end in LF or CR LF, and empty ones are skipped.
+
+| Line | |
+|-|-|
+| `put NAME VALUE` | stores a row, replacing any of that name. VALUE may be empty or left out |
+| `delete NAME` | removes that row, if any |
+| `scan FROM TO` | prints the rows from FROM up to, but not including, TO. Leave FROM empty or out for the start, and TO for the end |
+
+Names compare by their bytes, so `Zoe` comes before `adam`.
+
+```sh
+printf 'put\t%s\t%s\n' miller 555-0101 adams 555-0102 moore 555-0103 mason 555-0104 > work.tsv
+printf 'scan\tm\tn\nput\tmiller\t555-0199\ndelete\tmoore\nscan\n' >> work.tsv
+tmp/ranges --replay work.tsv --nodes 3 --threshold 2
+```
+
+```
+mason	555-0104
+miller	555-0101
+moore	555-0103
+3 rows
+adams	555-0102
+mason	555-0104
+miller	555-0199
+3 rows
+node  from     rows
+   0  (start)     2  ##############################
+   1  miller      1  ###############
+   2  r           0
+
+Result    settled after 0.40s of simulated time, with 3 rows
+Balance   0 to 2 rows a node; with no moves, up to 2
+Moves     1 slide and 0 recruits, from 1 attempt
+Moved     1 row: 1 slid, 0 from recruits, 0 to recruits
+Scans     2 scans gave 6 rows, from at most 2 nodes each
+Messages  124 sent: 13 lost, 4 repeated, 2 late
+Crashes   0, with 0 in the middle of a move
+Audit     no gap or overlap, each row stored once, no needless recruit
+```
+
+A file with a mistake is refused before anything runs, with the number of its first bad line. So is
+`--replay` with `--rows`, `--hot`, `--skew` or `--sorted`. A replay that stalls has printed only whole
+scans, up to the first unfinished one. A million puts with a thousand short scans among them take 2 to 6
+seconds, and 0.5 GB.
 
 ## How the nodes work
 Thresholds double: 16, 32, 64 and so on. Say that T is the highest one that a node is above.
@@ -60,12 +109,19 @@ exact loads. Rows travel in a *parcel*, which stays on the giver's disk until th
 Every request is repeated until it's answered, and no timeout undoes anything. When two moves want one
 node, the more crowded node's move waits, and the other gives up.
 
+Puts and deletes are numbered in order, and a node ignores one that's older than the row it has. A
+deleted row leaves only the number of its range's *last delete*, which moves with the range and shuts
+out any older put of a missing name. So the importer sends a delete only after the earlier puts are
+confirmed. A scan reads a *page* from each node in turn, even from one that's in a move, while the
+importer holds back later changes to the names that it has yet to read.
+
 | In src/ | |
 |-|-|
 | policy | which move to make |
 | node, leading, helping, messages, board | the rules that each node follows |
 | promises | what each message promises about its sender's disk |
 | ranges, shard, holdings | what a node has on its disk |
+| history | a replay's file |
 | simulation, network, timeline, importer, names | the simulated world |
 | cluster, audit | the checks that watch all of the nodes at once |
 | main, summary | the command |
@@ -76,7 +132,9 @@ node, the more crowded node's move waits, and the other gives up.
 and whenever nodes restart.
 - Every name has exactly one home: a node that serves it, or a parcel that hasn't been taken yet. When
   no move is under way, each node has one range, and exactly one node serves each name.
-- No step loses, changes or makes up the row at a name's home, and a confirmed row stays there.
+- No step loses, changes or makes up the row at a name's home, except a later put or delete of that name.
+- Once a put or a delete is confirmed, no copy of it, or of an earlier one of that name, changes
+  anything at any node, wherever the name has moved.
 - A leader only counts answers from nodes that it holds, and each gives that node's exact load.
 - When a node starts recruiting, neither of its real neighbors is light enough to help.
 - A range is only packed for a recruit that has nothing left of its old one, even in a parcel.
@@ -85,11 +143,16 @@ and whenever nodes restart.
 - It serves at most one range, and the rows that it serves are inside that range.
 - Cutting a range in two, or joining two, leaves each name and each row in exactly one place.
 - It keeps every row and every part of its range, either served or in a parcel, until the taker
-  confirms that parcel. Then it drops only the parcel. A restart changes nothing on its disk.
+  confirms that parcel. Then it drops only the parcel. Only a later put or delete of its name replaces
+  or removes a row. A restart changes nothing on its disk.
 - It gains nothing but the row or the parcel that it was sent. It takes at most one parcel for each
-  move, and takes that whole. A free node does store a row that's in its range.
-- What it sends is true of its disk. It only confirms a row that it has stored, or a move whose parcel
-  it has taken. Its news and answers give its exact load, and a new load has a higher version.
+  move, and takes that whole. A free node does carry out a put or a delete in its range, if that's
+  later than the name's row or, with no such row, than the range's last delete.
+- What it sends is true of its disk. It only confirms a put if it has that row or a later one, a delete
+  if no earlier row of that name is left, and a move whose parcel it has taken. Its news and answers
+  give its exact load, and a new load has a higher version.
+- Free or busy, it answers a scan that starts in its range, for all of the scan that it serves. The page
+  has exactly its rows there, each once and in order.
 - While it's part of a move, nothing else changes its range or its rows, and a helper stays in the
   move until it's released.
 - It only slides or recruits as the policy says, from its own load and the answers that came for that
@@ -104,7 +167,8 @@ and whenever nodes restart.
   outranks it. That this keeps the moves from blocking each other for good is only tested.
 
 **Proved of the command.** It only prints a summary of a cluster that has passed the final audit. If
-any of the audit's checks fails, it exits with 3.
+any of the audit's checks fails, it exits with 3. The importer never has an unconfirmed put or delete
+in the part that a running scan has yet to read.
 
 **Where the proofs stop.**
 - They cover steps that don't panic. A node panics if it's told to take a parcel that doesn't touch its
@@ -119,15 +183,19 @@ any of the audit's checks fails, it exits with 3.
 - After each step that moves rows, the ranges and the undelivered parcels cover all names with no gap
   or overlap, and hold the right number of rows.
 - When a recruit gives up its range, neither of the crowded node's real neighbors is light enough.
-- At the end, each confirmed row is stored exactly once and unchanged, and nothing else is there but
-  rows that were sent. A run only counts as settled if no move is due.
+- Each scan gives exactly what one sorted list would after the lines before it. This is checked, and
+  not proved, but it's proved that only a scan which has passed the check is printed.
+- At the end, each name is as its last confirmed put or delete left it, or a later one that was sent.
+  No row is there twice, and nothing else is there. So a settled directory equals the final list. A run
+  only counts as settled if every line is done and no move is due.
 
 It's proved that the final audit checks both the ranges and the rows, that the ranges which it found
 only pass if they cover each name once, and that loads which it calls balanced are within the factor
 of 8. Finding the ranges on the disks, and the rest of the audit, are only tested, with forged messages
 that break its rules.
 
-**Only tested:** that a node starts a move when one is due, that the moves always finish, that crashes
-and message faults do their harm, that each option takes effect, and the report's figures. The tests
-lose a message and crash a node at each point of a move, replay old messages in any order, count the
-rows moved a second time from the messages, and run generated simulations.
+**Only tested:** that a node starts a move when one is due, that the moves and the lines always finish,
+that crashes and message faults do their harm, that each option takes effect, reading a replay's file,
+how scans are printed, and the report's figures. The tests lose a message and crash a node at each point
+of a move, deliver old messages in any order, count the rows moved a second time from the messages, run
+generated simulations, and compare generated replays with a plain model.
