@@ -41,8 +41,8 @@
 - A crash keeps a node down for up to half a second. It forgets the news, and any messages that it
   hadn't sent. Disks don't fail, and each step is saved whole or not at all. The importer doesn't crash.
 - Messages are never corrupted or forged.
-- Faults go on until the nodes settle. A run stalls when no put, delete or scan has finished, and no
-  parcel has been packed, for as long as `--patience`.
+- Faults go on until the nodes settle. A run stalls when no line has finished, no scan has got past
+  another node, and no parcel has been packed, for as long as `--patience`.
 - "Moved" counts a row once for each parcel that it's in, however often that parcel is sent.
   "Attempts" includes moves that gave way to another, or that found their news was stale.
 - "Late" counts each copy of a repeated message, so it can exceed "sent". "Lost" leaves out messages

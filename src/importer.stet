@@ -22,6 +22,7 @@ pub type Importer {
   pub readonly scans: List<Scan>,
   // They run one at a time, so this is also the next one's index.
   pub readonly scans_done: Size = 0,
+  pub readonly pages_read: Size = 0,
   reading: Reading? = none,
   listings: List<Listing> = [],
   board: Board = Board(),
@@ -120,6 +121,7 @@ fn Importer.ask_for_page(edit self) {
 fn Importer.read(edit self, number: Size, page: Page) {
   edit reading = @reading else return
   if number != @scans_done or page.range.low != reading.rest.low { return }
+  @pages_read += 1
   reading.listing.entries.extend(page.entries)
   if not page.entries.is_empty() { reading.listing.givers.add(page.node) }
   if page.range.high is some(end) and reading.rest.covers(end) {

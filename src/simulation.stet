@@ -115,13 +115,14 @@ fn Simulation.new(take settings: Settings) -> Simulation {
   simulation
 }
 
-// Returns false if no line is finished and no parcel is packed for as long as `patience`.
+// Returns false if no line is finished, no page read and no parcel packed for as long as
+// `patience`.
 fn Simulation.run_until_settled<E>(
   edit self,
   patience: Patience,
   on_scan: fn([Entry]) fails E,
 ) -> Bool {
-  var progress = (0, @cluster.moved), progress_time = 0s
+  var progress = (0, 0, @cluster.moved), progress_time = 0s
   loop {
     match @timeline.advance() else panic("an inspection is always scheduled") {
       :arrival(envelope) => @deliver(envelope)
@@ -133,7 +134,7 @@ fn Simulation.run_until_settled<E>(
       :inspection => {
         @cluster.take_scans(on_scan)
         if @cluster.is_settled() { return true }
-        latest = (@cluster.importer.lines_done(), @cluster.moved)
+        latest = (@cluster.importer.lines_done(), @cluster.importer.pages_read, @cluster.moved)
         if latest != progress {
           progress = latest
           progress_time = @timeline.now

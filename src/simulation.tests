@@ -288,3 +288,10 @@ test "a replay that stalls has printed only its first scans, each whole" (
   expect expected.printed.starts_with(printed)
   expect printed.is_empty() or printed.ends_with(" rows\n") or printed.ends_with("1 row\n")
 }
+
+test "a scan of many nodes renews the patience with each page" {
+  scans = [Scan { after: 0, range: Range { low: "", high: none } }]
+  calm = Settings { ..stormy(), replay: History { scans }, faults: Faults {}, crash: 0 }
+  outcome = outcome_of(Settings { ..calm, nodes: 40, patience: 150ms })
+  expect outcome.is_settled and outcome.elapsed > 300ms
+}
