@@ -45,6 +45,12 @@ pub type Node {
   claim every method except [restart, take_outbox, send_to_peers, tell, send] {
     @keeps_outbox_of(old self) and @is_truthful_from(old @memory.outbox.size)
   }
+  // Nothing but a put or a delete is answered with a confirmation.
+  claim every method except [receive, store, restart, take_outbox, send_to_peers, tell, send] {
+    every at in (old @memory.outbox.size)..@memory.outbox.size {
+      @memory.outbox[at].message is not :stored(_, _)
+    }
+  }
   // A new load has a higher version, so nobody mistakes its news for old news.
   claim every pub method {
     @version > old @version or (@version == old @version and @load() == (old self).load())
@@ -152,13 +158,7 @@ pub fn Node.receive(edit self, from: Address, message: Message) {
   }
 
   // It only confirms the row that it was sent, and a put only if it has a row of that name.
-  claim every at in (old @memory.outbox.size)..@memory.outbox.size {
-    @memory.outbox[at].message is not :stored(name, number)
-      or (message is :store(row)
-        and row.name == name
-        and row.number == number
-        and (row.value is none or @holdings.stored(name) is not none))
-  }
+  claim @confirms_only(message, old @memory.outbox.size)
 
   // Free or busy, a node that serves the start of a scan answers it, for all of it that it serves.
   claim if message is :scan(number, wanted) and @holdings.serves(wanted.low) {
@@ -351,6 +351,8 @@ pub fn Node.load(self) -> Load? {
 fn Node.report(self) -> Report { Report { node: @id, version: @version, load: @load() } }
 
 fn Node.store(edit self, from: Address, row: Row) {
+  claim @confirms_only(:store(row), old @memory.outbox.size)
+
   if not @holdings.serves(row.name) {
     @send(from, :news(@report()))
     return

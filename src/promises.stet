@@ -24,6 +24,18 @@ pub spec fn Node.may_send(self, envelope: Envelope) -> Bool {
   }
 }
 
+// True if each confirmation from `first` on is of the row in `request`, and isn't for a put whose
+// name has no row.
+pub spec fn Node.confirms_only(self, request: Message, first: Int) -> Bool {
+  every at in first..@memory.outbox.size {
+    @memory.outbox[at].message is not :stored(name, number)
+      or (request is :store(row)
+        and row.name == name
+        and row.number == number
+        and (row.value is none or @holdings.stored(name) is not none))
+  }
+}
+
 // True if the node serves all of the page's range, and has just the page's rows there.
 pub spec fn Node.serves_page(self, page: Page) -> Bool {
   @holdings.shard is some(kept)
