@@ -153,7 +153,6 @@ fn add_all(edit rows: sorted.SortedMap<Text, Version>, more: sorted.SortedMap<Te
   claim rows.is_valid()
   claim every name: Text { rows.get(name) == (more.get(name) else (old rows).get(name)) }
 
-  proof more.is_ascending_when_valid()
   for at, entry in more.iter() {
     invariant rows.is_valid()
     invariant every i in 0..at { rows.get(more.entries()[i].key) == more.entries()[i].value }
@@ -161,9 +160,8 @@ fn add_all(edit rows: sorted.SortedMap<Text, Version>, more: sorted.SortedMap<Te
       if not more.has(name) { rows.get(name) == (old rows).get(name) }
     }
 
-    // No name comes twice, so this put undoes no earlier one. Saying so keeps the proof quick.
+    // Saying which entry this is keeps the proof quick.
     prove identical(entry, more.entries()[at])
-    prove every i in 0..at { more.entries()[i].key != entry.key }
     _ = rows.put(entry.key, entry.value)
   }
 }

@@ -78,6 +78,7 @@ pub fn World.step(edit self, id: NodeId, event: Event) {
     moves.stays_backed(before, @nodes, id, event, envelope)
   }
 
+  // A new message is backed because it's true of its sender's disk.
   prove every envelope in outbox { is_backed(@nodes, envelope) } by {
     moves.starts_backed(@nodes, id, envelope)
   }
