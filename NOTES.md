@@ -1,10 +1,12 @@
 # Notes
 
 ## Open questions about the spec
-- **What does a stalled replay's "with no moves" count?** It's taken to be the rows that the whole file
-  would leave, as a stalled import counts all of its rows. The alternative is the rows stored so far.
-- **May a replay file start with a byte order mark?** One is skipped there, since some editors add it.
-  The alternative is to refuse line 1 as an unknown command.
+- **What should `--ranges` do with a file that leaves a gap, or whose ranges overlap?** The ticket
+  doesn't list those among its refusals. But running one would break rule 1, and mending it would break
+  rule 9, so it's refused with 2 before anything runs. So is a file with no ranges.
+- **May a line of that file have its TO at or before its FROM,** as a scan's may? It's refused with 2,
+  even if the other lines cover every name. The alternative is a spare node with no range, which today's
+  rules would never slide to or recruit.
 
 ## Rules that must always hold
 1. Every name has one home. Settled ranges cover all keys, with no gap and no overlap.
@@ -17,6 +19,7 @@
    before it. The settled directory equals the final list.
 8. No late or repeated message brings back a deleted row, removes a newer one or restores an old value,
    even after the name has moved to another node.
+9. When a run begins, each node has exactly the range on its line of the `--ranges` file.
 
 ## Other rules
 - A node that's part of a move turns puts and deletes away, and the importer sends them again. It still
@@ -30,14 +33,20 @@
   one that gave rows twice counts once.
 - Deleted rows count in no load and no row count, "Moved" included.
 - A replay's `Result` line gives the rows left at the end, or the lines done if it stalled.
-- A CR is part of its field unless an LF follows it. `--replay` refuses `--rows`, `--hot` and `--skew`
-  even at their default values.
+- "With no moves" counts by the first ranges. A stalled replay's counts the rows that the whole file would
+  leave.
+- In either file, a byte order mark at the start is skipped, and a CR is part of its field unless an LF
+  follows it.
+- `--replay` refuses `--rows`, `--hot` and `--skew`, and `--ranges` refuses `--nodes`, even at their
+  default values. `--ranges -` is refused, so write `./-` for a file of that name.
+- Only one mistake in a ranges file is reported: the first line with the wrong tabs or bad UTF-8, or else
+  the first whose range has no names, or else the gap or overlap that's first in the alphabet.
 - A node also makes a move when news shows that one is due, and not only as it crosses a threshold.
 - Nobody is recruited while both of the lightest node's neighbors are above the crowded node's
   threshold. One of those neighbors slides rows into it first.
 - The recruit and its heir are the lightest that the crowded node knows of, and not always the lightest
   that there are.
-- Nodes start with equal parts of the alphabet. Names are made up, with 8 letters each.
+- Without `--ranges`, nodes start with equal parts of the alphabet. Names are made up, with 8 letters each.
 - A crash keeps a node down for up to half a second. It forgets the news, and any messages that it
   hadn't sent. Disks don't fail, and each step is saved whole or not at all. The importer doesn't crash.
 - Messages are never corrupted or forged.
