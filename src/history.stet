@@ -1,6 +1,7 @@
 // The work that the importer is given, and how it's read from a replay's file.
 import ./ranges { Range }
 import ./shard { Row }
+import ./tsv
 
 // `rows` are the puts and deletes.
 pub data History { rows: List<Row> = [], scans: List<Scan> = [] }
@@ -20,25 +21,16 @@ pub data BadLine { number: Size, mistake: Mistake }
 
 // Fails with the first line that has a mistake.
 pub fn parse(file: [u8]) -> History {
-  var history = History {}, number = 0
-  var rest: [u8]? = file.strip_prefix("\u{feff}") else file
-  while rest is some(unread) {
-    (line, after) = unread.cut('\n')
-    number += 1
-
-    // At the file's end, a CR is part of the last field.
-    without_ending = if after is none { line } else { line.strip_suffix("\r") else line }
-    history.add_line(without_ending) catch mistake { fail BadLine { number, mistake } }
-    rest = after
-  }
+  var history = History {}
+  tsv.each_line(file, line => {
+    history.add_line(line) catch mistake { fail BadLine { number: line.number, mistake } }
+  })
 
   history
 }
 
-fn History.add_line(edit self, line: [u8]) {
-  if line.is_empty() { return }
-  text = line.utf8() else fail Mistake.not_utf8
-  fields = text.split('\t').list()
+fn History.add_line(edit self, line: tsv.Line) {
+  fields = line.fields() else fail Mistake.not_utf8
 
   // A field that's left out means the same as an empty one.
   (first, second) = (fields.get(1) else "", fields.get(2) else "")
@@ -46,7 +38,7 @@ fn History.add_line(edit self, line: [u8]) {
     "put" if fields.size <= 3 => @add_row(first, second)
     "delete" if fields.size <= 2 => @add_row(first, none)
     "scan" if fields.size <= 3 =>
-      @scans.push(Scan { after: @rows.size, range: range_between(first, second) })
+      @scans.push(Scan { after: @rows.size, range: Range.between(first, second) })
     "put" | "delete" | "scan" => fail Mistake.too_many_fields
     else => fail Mistake.unknown_command
   }
@@ -55,13 +47,4 @@ fn History.add_line(edit self, line: [u8]) {
 fn History.add_row(edit self, name: Str, value: Str?) {
   if name.is_empty() { fail Mistake.no_name }
   @rows.push(Row { name, number: @rows.size, value })
-}
-
-fn range_between(from: Str, to: Str) -> Range? {
-  claim every name: Text {
-    (result is some(range) and range.covers(name)) == (from <= name and (to == "" or name < to))
-  }
-
-  if to.is_empty() { return Range { low: from, high: none } }
-  if from < to { Range { low: from, high: to } } else { none }
 }

@@ -6,6 +6,16 @@ pub type Side = left | right
 // and the last one has no `high`.
 pub data Range { low: Text, high: Text? } where high is not some(end) or low < end
 
+// The range that a file gives as FROM and TO, or none if no name could be in it.
+pub fn Range.between(from: Str, to: Str) -> Range? {
+  claim every name: Text {
+    (result is some(range) and range.covers(name)) == (from <= name and (to == "" or name < to))
+  }
+
+  if to.is_empty() { return Range { low: from, high: none } }
+  if from < to { Range { low: from, high: to } } else { none }
+}
+
 pub fn Range.covers(self, name: Str) -> Bool {
   @low <= name and (@high is not some(end) or name < end)
 }
