@@ -3,9 +3,9 @@
 import ./audit
 import ./history { Scan }
 import ./importer { Importer }
+import ./layout { Layout }
 import ./messages { Address, Envelope }
-import ./names
-import ./node { Node, NodeCount }
+import ./node { Node }
 import ./policy { Load, NodeId, Threshold }
 import ./shard { Entry, Row }
 
@@ -23,6 +23,7 @@ pub data Scanned { scans: Size = 0, rows: Size = 0, most_nodes: Size = 0 }
 
 pub type Cluster {
   first_threshold: Threshold,
+  pub readonly first_layout: Layout,
   pub readonly nodes: List<Node>,
   pub readonly importer: Importer,
   pub readonly stored_rows: Int = 0,
@@ -32,14 +33,14 @@ pub type Cluster {
 }
 
 pub fn Cluster.new(
-  node_count: NodeCount,
+  take first_layout: Layout,
   first_threshold: Threshold,
   take rows: List<Row>,
   take scans: List<Scan> = [],
 ) -> Cluster {
-  ranges = names.even_ranges(node_count)
-  nodes = List.filled_by(node_count, id => Node(id, node_count, first_threshold, ranges[id]))
-  Cluster { first_threshold, nodes, importer: Importer(rows, scans) }
+  ranges = first_layout.ranges
+  nodes = List.filled_by(ranges.size, id => Node(id, ranges.size, first_threshold, ranges[id]))
+  Cluster { first_threshold, first_layout, nodes, importer: Importer(rows, scans) }
 }
 
 // Each of these three takes one step, and returns the messages that it sent.

@@ -3,6 +3,8 @@
 import random
 import ./messages { Move, Page, Step }
 import ./model
+import ./names
+import ./node { NodeCount }
 import ./summary
 import ./ranges { Range }
 import ./shard { Shard }
@@ -80,7 +82,7 @@ const row_count = 40
 fn play(seed: Int, node_count: NodeCount, threshold: Threshold, hot: names.Letters) -> Moved {
   var rng = random.new(seed)
   rows = names.make_rows(edit rng, row_count, hot, 90)
-  var game = Adversary { cluster: Cluster(node_count, threshold, rows), rng }
+  var game = Adversary { cluster: Cluster(Layout.even(node_count), threshold, rows), rng }
   for _ in 0..3000 {
     game.misbehave()
     audit.check_ranges(game.cluster.nodes, game.cluster.stored_rows)
@@ -144,7 +146,11 @@ fn play_replay(seed: Int, node_count: NodeCount, threshold: Threshold) -> Int {
   var rng = random.new(seed), printed = "", scans_in_moves = 0
   file = model.make_file(edit rng, 80)
   work = history.parse(file)
-  var game = Adversary { cluster: Cluster(node_count, threshold, work.rows, work.scans), rng }
+  var game = Adversary {
+    cluster: Cluster(Layout.even(node_count), threshold, work.rows, work.scans),
+    rng,
+  }
+
   for step in 0..6000 {
     if step % 8 == 0 { game.repeat_line() } else { game.misbehave() }
     is_moving = game.cluster.nodes.any(node => node.holdings.parcel is not none)
@@ -194,7 +200,7 @@ fn cluster_with(counts: [Int; 4]) -> Cluster {
     }
   }
 
-  var cluster = Cluster(4, 4, rows)
+  var cluster = Cluster(Layout.even(4), 4, rows)
   _ = cluster.tick(:importer)
   for row in rows {
     for id in 0..4 { cluster.offer(id, row) }
@@ -279,7 +285,7 @@ test "the final audit checks the ranges too" {
 
 test "a wrong scan fails the audit, and isn't passed on" {
   whole = Range { low: "", high: none }
-  var cluster = Cluster(1, 4, [], [Scan { after: 0, range: whole }])
+  var cluster = Cluster(Layout.even(1), 4, [], [Scan { after: 0, range: whole }])
   _ = cluster.tick(:importer)
   page = Page { node: 0, range: whole, entries: [Entry { name: "al", value: "" }] }
   _ = cluster.deliver(Envelope {

@@ -4,6 +4,7 @@ import io
 import system
 import ./audit
 import ./history { History }
+import ./layout { Layout }
 import ./names { Letters }
 import ./network { Faults, Percent }
 import ./node { NodeCount }
@@ -42,7 +43,7 @@ Options is cli.Cli {
 
 fn Options.settings(self, take replay: History?) -> Settings {
   Settings {
-    nodes: @nodes,
+    layout: Layout.even(@nodes),
     threshold: @threshold,
     rows: @rows,
     hot: @hot,

@@ -30,7 +30,7 @@ test "one row past the threshold slides half of the rows to the neighbor" with s
 test "each option reaches the simulation" with scenarios {
   is_sorted = each(false, true)
   settings = Settings {
-    nodes: 5,
+    layout: Layout.even(5),
     threshold: 3,
     rows: 70,
     hot: "ck",

@@ -5,10 +5,10 @@ import random
 import ./audit
 import ./cluster { Cluster }
 import ./history { History }
+import ./layout { Layout }
 import ./messages { Address, Envelope }
 import ./names { Letters }
 import ./network { Faults, Network, Percent, Traffic, happens }
-import ./node { NodeCount }
 import ./policy { NodeId, Threshold }
 import ./shard { Entry }
 import ./timeline { Timeline }
@@ -16,7 +16,7 @@ import ./timeline { Timeline }
 pub type Patience = Duration where it > 0s, "has to be more than 0"
 
 pub data Settings {
-  nodes: NodeCount,
+  layout: Layout,
   threshold: Threshold,
   rows: Size,
   hot: Letters,
@@ -99,13 +99,13 @@ fn Simulation.new(take settings: Settings) -> Simulation {
   work = settings.replay.take() else make_up_history(settings)
   History { rows, scans } = take work
   var simulation = Simulation {
-    cluster: Cluster(settings.nodes, settings.threshold, rows, scans),
+    cluster: Cluster(settings.layout, settings.threshold, rows, scans),
     network: Network(settings.faults, random.stream(settings.seed, 1)),
     rng: random.stream(settings.seed, 2),
     crash_chance: settings.crash,
   }
 
-  for id in 0..settings.nodes {
+  for id in 0..simulation.cluster.nodes.size {
     simulation.timeline.schedule(0s, :restart(id))
     simulation.schedule_tick(:node(id))
   }

@@ -7,7 +7,7 @@ import ./shard { Row }
 
 fn stormy() -> Settings {
   Settings {
-    nodes: 8,
+    layout: Layout.even(8),
     threshold: 4,
     rows: 400,
     hot: "s",
@@ -27,7 +27,9 @@ fn outcome_of(settings: Settings) -> Outcome {
 fn expect_balanced(settings: Settings) {
   outcome = outcome_of(settings)
   counts = outcome.cluster.loads().map(load => load.rows)
-  expect outcome.is_settled and counts.size == settings.nodes and counts.sum() == settings.rows
+  expect outcome.is_settled
+    and counts.size == settings.layout.ranges.size
+    and counts.sum() == settings.rows
   expect counts.all(rows => rows <= settings.threshold or counts.all(other => rows < 8 * other))
 }
 
@@ -61,7 +63,7 @@ data Sample {
 fn Sample.settings(self, loss: Percent, crash: Percent) -> Settings {
   Settings {
     ..stormy(),
-    nodes: @nodes,
+    layout: Layout.even(@nodes),
     threshold: @threshold,
     rows: @rows,
     skew: @skew,
@@ -230,7 +232,14 @@ test "the names follow the seed, the letters and the skew, and not the faults" {
 }
 
 test "confirmed rows renew the patience" {
-  calm = Settings { ..stormy(), nodes: 1, rows: 2000, faults: Faults { loss: 20 }, crash: 0 }
+  calm = Settings {
+    ..stormy(),
+    layout: Layout.even(1),
+    rows: 2000,
+    faults: Faults { loss: 20 },
+    crash: 0,
+  }
+
   outcome = outcome_of(Settings { ..calm, patience: 200ms })
   expect outcome.is_settled and outcome.elapsed > 400ms
 }
@@ -292,6 +301,6 @@ test "a replay that stalls has printed only its first scans, each whole" (
 test "a scan of many nodes renews the patience with each page" {
   scans = [Scan { after: 0, range: Range { low: "", high: none } }]
   calm = Settings { ..stormy(), replay: History { scans }, faults: Faults {}, crash: 0 }
-  outcome = outcome_of(Settings { ..calm, nodes: 40, patience: 150ms })
+  outcome = outcome_of(Settings { ..calm, layout: Layout.even(40), patience: 150ms })
   expect outcome.is_settled and outcome.elapsed > 300ms
 }

@@ -1,7 +1,6 @@
 // Describes a finished run: who holds what, how even that is, and what it cost.
 import unicode
 import ./cluster { Cluster, Moved, Scanned }
-import ./names
 import ./network { Traffic }
 import ./shard { Entry }
 import ./simulation { Crashes, Outcome }
@@ -82,7 +81,7 @@ fn most_rows(cluster: Cluster) -> Int {
 
 // What the fullest node would hold of the rows left at the end, if no boundary had ever moved.
 fn most_rows_without_moves(outcome: Outcome) -> Int {
-  ranges = names.even_ranges(outcome.cluster.nodes.size)
+  ranges = outcome.cluster.first_layout.ranges.sorted_by(range => range.low[..])
   var counts = List.filled(ranges.size, 0), seen = Set<Str>()
   for row in reverse outcome.cluster.importer.rows {
     // Made-up names never repeat, so they're spared the search.

@@ -1,4 +1,5 @@
 import ./cluster { Tally }
+import ./layout { Layout }
 import ./messages { Envelope, Move }
 import ./shard { Row }
 
@@ -17,7 +18,7 @@ test "each kind of parcel has its own figure, and the total has them all" {
 fn cluster_in_mid_move() -> Cluster {
   homes = [("al", 0), ("bo", 0), ("cy", 0), ("i", 1), ("sy", 2), ("ty", 2), ("di", 0)]
   rows = List.filled_by(homes.size, number => Row { name: homes[number].0, number })
-  var cluster = Cluster(3, 8, rows)
+  var cluster = Cluster(Layout.even(3), 8, rows)
   _ = cluster.tick(:importer)
   for index, row in rows[..6] {
     store = Envelope { from: :importer, to: :node(homes[index].1), message: :store(row) }

@@ -28,7 +28,7 @@ pub type World { pub readonly nodes: List<Node>, pub readonly sent: List<Envelop
   claim every node in @nodes { node.outbox().is_empty() }
 
 pub fn World.new(ranges: [Range], first: Threshold) -> World {
-  // names.even_ranges, which gives the command its first ranges, claims this.
+  // Layout, which gives the command its first ranges, claims this.
   proved require has_no_gap_or_overlap(ranges)
 
   World { nodes: List.filled_by(ranges.size, id => Node(id, ranges.size, first, ranges[id])) }
