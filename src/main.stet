@@ -5,6 +5,7 @@ import system
 import ./audit
 import ./history { History }
 import ./layout { Layout }
+import ./layout_file
 import ./names { Letters }
 import ./network { Faults, Percent }
 import ./node { NodeCount }
@@ -16,6 +17,7 @@ import ./summary
 // and message faults. Reports the balance and the rows moved.
 data Options {
   nodes: NodeCount = 12,  // how many nodes share the directory
+  ranges: cli.File?,  // start a node with each of this file's ranges: FROM, a tab, and TO
   rows: Size = 10_000,  // how many rows to import
   threshold: Threshold = 16,  // the first threshold, in rows; each later one is double
   hot: Letters = "msb",  // the letters that names pile up under, one after another
@@ -32,6 +34,7 @@ data Options {
 }
 
 Options is cli.Cli {
+  ranges as "--ranges FILE",
   hot as "--hot LETTERS",
   skew as "--skew PERCENT",
   replay as "--replay FILE",
@@ -41,9 +44,9 @@ Options is cli.Cli {
   crash as "--crash PERCENT"
 }
 
-fn Options.settings(self, take replay: History?) -> Settings {
+fn Options.settings(self, take first_layout: Layout, take replay: History?) -> Settings {
   Settings {
-    layout: Layout.even(@nodes),
+    layout: first_layout,
     threshold: @threshold,
     rows: @rows,
     hot: @hot,
@@ -57,21 +60,26 @@ fn Options.settings(self, take replay: History?) -> Settings {
   }
 }
 
-// The options for made-up rows that were given. Options can't tell, if one has its default value.
-fn options_for_made_up_rows() -> List<Str> {
-  ["--rows", "--hot", "--skew", "--sorted"].filter(option => {
-    Env.args().any(argument => argument.cut('=').0 == option)
-  })
+// Fails if any of the others was given. Options can't tell, if one has its default value.
+fn refuse_clash(option: Str, others: [Str]) {
+  clashing = others.filter(other => Env.args().any(argument => argument.cut('=').0 == other))
+  if clashing.is_empty() { return }
+  message = "{option} can't be used with {clashing.join(" or ")}"
+  fail cli.invalid("ranges", system.unquoted_line(message))
+}
+
+data BadRanges { file: cli.File, mistake: layout_file.Mistake }
+
+fn Options.read_layout(self) -> Layout {
+  file = @ranges else return Layout.even(@nodes)
+  refuse_clash("--ranges", ["--nodes"])
+  contents = io.reader(file.path()).read_all()
+  layout_file.parse(contents) catch mistake { fail BadRanges { file, mistake } }
 }
 
 fn Options.read_replay(self) -> History? {
   file = try @replay
-  clashing = options_for_made_up_rows()
-  if not clashing.is_empty() {
-    names = system.unquoted_line(clashing.join(" or "))
-    fail cli.invalid("ranges", "--replay can't be used with {names}")
-  }
-
+  refuse_clash("--replay", ["--rows", "--hot", "--skew", "--sorted"])
   history.parse(io.reader_or_stdin(file.path()).read_all())
 }
 
@@ -92,17 +100,21 @@ fn main() -> u8 {
   }
 
   options = cli.read<Options>("ranges") catch e { return cli.report(e) }
-  replay = options.read_replay() catch e {
+  (first_layout, replay) = (options.read_layout(), options.read_replay()) catch e {
     return match e {
       cli.Error(clash) => cli.report(clash)
       io.Error(reason) => io.report(2, "ranges: {reason}")
+      BadRanges(bad) => io.report(2, "ranges: {bad.file}: {bad.mistake}")
       history.BadLine(line) => io.report(2, "ranges: line {line.number}: {line.mistake.message}")
     }
   }
 
   var is_settled = false
   io.with_stdout(add => {
-    outcome = simulation.run(options.settings(replay), scan => add(summary.describe_scan(scan)))
+    outcome = simulation.run(
+      options.settings(first_layout, replay),
+      scan => add(summary.describe_scan(scan)),
+    )
     if not options.quiet { add(summary.describe(outcome)) }
     is_settled = outcome.is_settled
   }) catch e {
