@@ -304,3 +304,40 @@ test "a scan of many nodes renews the patience with each page" {
   outcome = outcome_of(Settings { ..calm, layout: Layout.even(40), patience: 150ms })
   expect outcome.is_settled and outcome.elapsed > 300ms
 }
+
+// Cuts the names at random places, many of them a row's own name, and deals the parts out in any
+// order.
+fn Sample.shuffled_layout(self) -> Layout {
+  var rng = random.stream(@seed, 9)
+  var cuts = [" ", "Z", "Z1", "Z10", "Z7", "m", "m0", "m3", "m4", "s", "sm", "é11", "é5", "ü"]
+  rng.shuffle(edit cuts)
+  lows = [""] + cuts[..@nodes - 1].sorted()
+  var ranges = List.filled_by(@nodes, at => Range { low: lows[at], high: lows.get(at + 1) })
+  rng.shuffle(edit ranges)
+  Layout(ranges)
+}
+
+test "from any layout, each node begins with its own range, and an import ends balanced" (
+  sample: Sample,
+  loss: Survivable,
+  crash: FewCrashes,
+) {
+  settings = Settings { ..sample.settings(loss, crash), layout: sample.shuffled_layout() }
+  nodes = Simulation(settings).cluster.nodes
+  expect nodes.filter_map(node => node.load()).map(load => load.range) == settings.layout.ranges
+  expect_balanced(settings)
+}
+
+test "from any layout, a replay prints what one sorted list would, and counts by that layout" (
+  sample: Sample,
+  loss: Survivable,
+  crash: FewCrashes,
+) {
+  set_time_limit(120s)
+  settings = Settings { ..sample.settings(loss, crash), layout: sample.shuffled_layout() }
+  (outcome, printed, expected) = replay_sample(sample, settings)
+  expect outcome.is_settled and printed == expected.printed
+  counts = settings.layout.ranges.map(range => expected.directory.count(row => range.covers(row.0)))
+  expect counts.max() is some(most)
+    and summary.describe(outcome).contains("with no moves, up to {most}\n")
+}
