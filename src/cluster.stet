@@ -7,6 +7,7 @@ import ./layout { Layout }
 import ./messages { Address, Envelope }
 import ./node { Node }
 import ./policy { Load, NodeId, Threshold }
+import ./ranges { Range }
 import ./shard { Entry, Row }
 
 // The parcels of one kind that have been sent, each counted once however often it's repeated.
@@ -38,9 +39,18 @@ pub fn Cluster.new(
   take rows: List<Row>,
   take scans: List<Scan> = [],
 ) -> Cluster {
+  claim result.has_ranges((old first_layout).ranges)
+
   ranges = first_layout.ranges
   nodes = List.filled_by(ranges.size, id => Node(id, ranges.size, first_threshold, ranges[id]))
   Cluster { first_threshold, first_layout, nodes, importer: Importer(rows, scans) }
+}
+
+// True if there's a node for each range, and it serves exactly that one.
+pub spec fn Cluster.has_ranges(self, ranges: [Range]) -> Bool {
+  @nodes.size == ranges.size and every id, node in @nodes {
+    node.id == id and node.holdings.shard is some(kept) and kept.range == ranges[id]
+  }
 }
 
 // Each of these three takes one step, and returns the messages that it sent.

@@ -2,7 +2,7 @@
 import ./names
 import ./node { NodeCount }
 import ./policy { NodeId }
-import ./ranges { Range, has_no_gap_or_overlap }
+import ./ranges { Range, has_no_gap_or_overlap, is_covered_once }
 
 // The range at each index is that node's, so they needn't be in alphabetical order.
 pub type Layout { pub readonly ranges: List<Range> }
@@ -15,6 +15,9 @@ pub type Flaw = gap(Range) | overlap(NodeId, NodeId)
 
 // Fails with the flaw that's first in the alphabet.
 pub fn Layout.new(take ranges: List<Range>) -> Layout {
+  claim succeeds == has_no_gap_or_overlap(old ranges)
+  claim if succeeds { result.ranges == old ranges }
+
   var order = List.filled_by(ranges.size, id => id)
   order.sort_with((a, b) => ranges[a].low < ranges[b].low)
   check_chain(ranges, order)
@@ -23,14 +26,76 @@ pub fn Layout.new(take ranges: List<Range>) -> Layout {
 
 // Checks that the ranges, taken in this order, lead from the first name to the last.
 fn check_chain(ranges: [Range], order: [Int]) {
+  proved require is_in_order(ranges, order)
+
+  claim succeeds == has_no_gap_or_overlap(ranges)
+
   var covered_to: Text? = ""
   for at, id in order {
+    invariant at > 0 or covered_to == ""
+    invariant at == 0 or covered_to == ranges[order[at - 1]].high
+    invariant every name: Text { is_covered_up_to(ranges, order, at, covered_to, name) }
+
     low = ranges[id].low
-    end = covered_to else fail Flaw.overlap(order[at - 1], id)
-    if low < end { fail Flaw.overlap(order[at - 1], id) }
-    if low > end { fail Flaw.gap(Range { low: end, high: low }) }
+    if covered_to is some(end) and end < low {
+      prove not is_covered_once(ranges, ranges.size, end)
+      fail Flaw.gap(Range { low: end, high: low })
+    }
+
+    if covered_to != low {
+      prove not is_covered_once(ranges, ranges.size, low)
+      fail Flaw.overlap(order[at - 1], id)
+    }
+
     covered_to = ranges[id].high
   }
 
-  if covered_to is some(end) { fail Flaw.gap(Range { low: end, high: none }) }
+  if covered_to is some(end) {
+    prove not is_covered_once(ranges, ranges.size, end)
+    fail Flaw.gap(Range { low: end, high: none })
+  }
+
+  prove every name: Text { is_covered_once(ranges, ranges.size, name) } by {
+    has_one_home_in_any_order(ranges, order, name)
+  }
+}
+
+// True if `order` has the index of each range once, by where they start.
+spec fn is_in_order(ranges: [Range], order: [Int]) -> Bool {
+  (every id in order { 0 <= id < ranges.size })
+    and (every id in 0..ranges.size { order.has(id) })
+    and every at in 0..order.size {
+      every earlier in 0..at {
+        order[earlier] != order[at] and ranges[order[earlier]].low <= ranges[order[at]].low
+      }
+    }
+}
+
+// True if the name is in just one of the first `count` ranges, or in none if it's past their end.
+spec fn is_covered_up_to(
+  ranges: [Range],
+  order: [Int],
+  count: Int,
+  end: Text?,
+  name: Text,
+) -> Bool {
+  if end is some(limit) and name >= limit {
+    every at in 0..count { not ranges[order[at]].covers(name) }
+  } else {
+    any home in 0..count {
+      every at in 0..count { ranges[order[at]].covers(name) == (at == home) }
+    }
+  }
+}
+
+proof fn has_one_home_in_any_order(ranges: [Range], order: [Int], name: Text) {
+  require is_in_order(ranges, order), is_covered_up_to(ranges, order, order.size, none, name)
+
+  claim is_covered_once(ranges, ranges.size, name)
+
+  if order.find_where(id => ranges[id].covers(name)) is some(at) {
+    prove every id in 0..ranges.size { ranges[id].covers(name) == (id == order[at]) } by {
+      prove order.has(id)
+    }
+  }
 }

@@ -62,7 +62,7 @@ pub spec fn has_no_gap_or_overlap(ranges: [Range]) -> Bool {
 }
 
 // True if exactly one of the first `count` ranges has this name.
-spec fn is_covered_once(ranges: [Range], count: Int, name: Text) -> Bool {
+pub spec fn is_covered_once(ranges: [Range], count: Int, name: Text) -> Bool {
   count <= ranges.size and any home in 0..count {
     every id in 0..count { ranges[id].covers(name) == (id == home) }
   }

@@ -96,6 +96,8 @@ fn make_up_history(settings: Settings) -> History {
 }
 
 fn Simulation.new(take settings: Settings) -> Simulation {
+  claim result.cluster.has_ranges((old settings).layout.ranges)
+
   work = settings.replay.take() else make_up_history(settings)
   History { rows, scans } = take work
   var simulation = Simulation {
