@@ -3,7 +3,7 @@
 Simulated nodes keep a sorted directory balanced, with one unbroken range apiece. The command imports
 names that pile up under a few letters, runs the nodes' competing moves through crashes and lost,
 repeated and late messages, and reports the balance and the rows moved. It can also replay your own
-history of puts, deletes and scans.
+history of puts, deletes and scans, and start from your own ranges.
 
     stet build -o tmp/ranges
     tmp/ranges
@@ -38,7 +38,7 @@ Audit     no gap or overlap, each row stored once, no needless recruit
     tmp/ranges --help
 
 The same options always give the same run. The exit code is 0 if the nodes settled, 1 if the faults
-were so bad that they stalled, 2 for a wrong option or replay file, 3 if the audit found a broken rule,
+were so bad that they stalled, 2 for a wrong option or input file, 3 if the audit found a broken rule,
 and 4 if the output couldn't be written. A closed pipe ends it quietly with 141. A panic, or `--help`
 that couldn't be written, gives 101, and memory that the system refuses gives 102. `--quiet` leaves out
 the report, and a run that stalls then says so on standard error.
@@ -94,6 +94,39 @@ A file with a mistake is refused before anything runs, with the number of its fi
 scans, up to the first unfinished one. A million puts with a thousand short scans among them take 2 to 6
 seconds, and 0.5 GB.
 
+## Starting from your own ranges
+`--ranges FILE` takes the place of `--nodes`, which divides the alphabet evenly. Each line is FROM, one
+tab, and TO, which mean what they do in a scan. The first range is node 0's, the next is node 1's, and
+so on, in any alphabetical order. The file is read like a replay's, but never from standard input. It
+works with made-up rows and with `--replay`, and "with no moves" counts by these ranges.
+
+```sh
+printf '%s\t%s\n' user:n user:t  '' user:g  user:g user:n  user:t '' > ranges.tsv
+printf 'put\tuser:%s\n' adams miller mason moore morgan murphy myers olsen taylor > work.tsv
+tmp/ranges --ranges ranges.tsv --replay work.tsv --threshold 2
+```
+
+```
+node  from         rows
+   1  (start)         4  ##############################
+   2  user:morgan     2  ###############
+   0  user:myers      2  ###############
+   3  user:t          1  ########
+
+Result    settled after 0.20s of simulated time, with 9 rows
+Balance   1 to 4 rows a node (4.00 to 1); with no moves, up to 6
+Moves     2 slides and 0 recruits, from 2 attempts
+Moved     2 rows: 2 slid, 0 from recruits, 0 to recruits
+Scans     0 scans gave 0 rows, from at most 0 nodes each
+Messages  148 sent: 13 lost, 4 repeated, 3 late
+Crashes   0, with 0 in the middle of a move
+Audit     no gap or overlap, each row stored once, no needless recruit
+```
+
+Every name needs exactly one home, even those that you don't use. So one range has an empty FROM, one
+has an empty TO, and the others meet exactly. A file with a gap, an overlap, a range with no names or a
+line that can't be read is refused with 2 before anything runs, and the message says where.
+
 ## How the nodes work
 Thresholds double: 16, 32, 64 and so on. Say that T is the highest one that a node is above.
 
@@ -121,7 +154,8 @@ importer holds back later changes to the names that it has yet to read.
 | node, leading, helping, messages, board | the rules that each node follows |
 | promises | what each message promises about its sender's disk |
 | ranges, shard, holdings | what a node has on its disk |
-| history | a replay's file |
+| layout | the nodes' first ranges, which have no gap or overlap |
+| history, layout_file, tsv | a replay's file, and a file of ranges |
 | simulation, network, timeline, importer, names | the simulated world |
 | cluster, audit | the checks that watch all of the nodes at once |
 | main, summary | the command |
@@ -168,15 +202,16 @@ and whenever nodes restart.
 
 **Proved of the command.** It only prints a summary of a cluster that has passed the final audit. If
 any of the audit's checks fails, it exits with 3. The importer never has an unconfirmed put or delete
-in the part that a running scan has yet to read.
+in the part that a running scan has yet to read. A list of first ranges, in any order, is accepted if
+and only if it has each name exactly once. The simulation then begins with one node for each, which has
+exactly that range. Getting that list from the `--ranges` file to the simulation is only tested.
 
 **Where the proofs stop.**
 - They cover steps that don't panic. A node panics if it's told to take a parcel that doesn't touch its
   range, or while it has one of its own. That no real run panics is only tested.
 - The cluster's proof runs the real nodes, in a small driver of its own and not in the simulation. It
-  needs first ranges with no gap or overlap, which is proved of the even ones that the command uses.
-  That the simulation hands those to the nodes, never replaces a node, and forges no step of a move is
-  only tested.
+  needs first ranges with no gap or overlap, which is proved of any that the simulation starts from.
+  That the simulation never replaces a node, and forges no step of a move, is only tested.
 - A node's disk is a part of its memory that a restart leaves alone, so no step is ever half saved.
 
 **Checked in every run,** by an audit that sees all of the nodes' disks.
@@ -195,7 +230,7 @@ of 8. Finding the ranges on the disks, and the rest of the audit, are only teste
 that break its rules.
 
 **Only tested:** that a node starts a move when one is due, that the moves and the lines always finish,
-that crashes and message faults do their harm, that each option takes effect, reading a replay's file,
+that crashes and message faults do their harm, that each option takes effect, reading the two files,
 how scans are printed, and the report's figures. The tests lose a message and crash a node at each point
 of a move, deliver old messages in any order, count the rows moved a second time from the messages, run
-generated simulations, and compare generated replays with a plain model.
+generated simulations, and compare generated replays with a plain model, from even and shuffled ranges.
