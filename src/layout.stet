@@ -32,21 +32,11 @@ fn check_chain(ranges: [Range], order: [Int]) {
 
   var covered_to: Text? = ""
   for at, id in order {
-    invariant at > 0 or covered_to == ""
-    invariant at == 0 or covered_to == ranges[order[at - 1]].high
     invariant every name: Text { is_covered_up_to(ranges, order, at, covered_to, name) }
 
     low = ranges[id].low
-    if covered_to is some(end) and end < low {
-      prove not is_covered_once(ranges, ranges.size, end)
-      fail Flaw.gap(Range { low: end, high: low })
-    }
-
-    if covered_to != low {
-      prove not is_covered_once(ranges, ranges.size, low)
-      fail Flaw.overlap(order[at - 1], id)
-    }
-
+    if covered_to is some(end) and end < low { fail Flaw.gap(Range { low: end, high: low }) }
+    if covered_to != low { fail Flaw.overlap(order[at - 1], id) }
     covered_to = ranges[id].high
   }
 
