@@ -24,7 +24,6 @@ pub data Scanned { scans: Size = 0, rows: Size = 0, most_nodes: Size = 0 }
 
 pub type Cluster {
   first_threshold: Threshold,
-  pub readonly first_layout: Layout,
   pub readonly nodes: List<Node>,
   pub readonly importer: Importer,
   pub readonly stored_rows: Int = 0,
@@ -34,16 +33,16 @@ pub type Cluster {
 }
 
 pub fn Cluster.new(
-  take first_layout: Layout,
+  first_layout: Layout,
   first_threshold: Threshold,
   take rows: List<Row>,
   take scans: List<Scan> = [],
 ) -> Cluster {
-  claim result.has_ranges((old first_layout).ranges)
+  claim result.has_ranges(first_layout.ranges)
 
   ranges = first_layout.ranges
   nodes = List.filled_by(ranges.size, id => Node(id, ranges.size, first_threshold, ranges[id]))
-  Cluster { first_threshold, first_layout, nodes, importer: Importer(rows, scans) }
+  Cluster { first_threshold, nodes, importer: Importer(rows, scans) }
 }
 
 // True if there's a node for each range, and it serves exactly that one.

@@ -32,6 +32,7 @@ pub data Settings {
 pub data Outcome {
   is_settled: Bool,  // Otherwise nothing made progress for as long as the settings' patience.
   elapsed: Duration,
+  first_layout: Layout,
   cluster: Cluster,
   traffic: Traffic,
   crashes: Crashes,
@@ -78,13 +79,22 @@ pub fn run(take settings: Settings, on_scan: fn([Entry]) fails io.Error) -> Outc
   }
 
   (patience, is_replay) = (settings.patience, settings.replay is not none)
+  first_layout = settings.layout
   var simulation = Simulation(settings)
   is_settled = simulation.run_until_settled(patience, on_scan)
   elapsed = simulation.timeline.now
   if is_settled { simulation.deliver_stragglers() }
   simulation.cluster.audit()
   Simulation { cluster, network, crashes, .. } = take simulation
-  Outcome { is_settled, elapsed, cluster, traffic: network.traffic, crashes, is_replay }
+  Outcome {
+    is_settled,
+    elapsed,
+    first_layout,
+    cluster,
+    traffic: network.traffic,
+    crashes,
+    is_replay,
+  }
 }
 
 fn make_up_history(settings: Settings) -> History {

@@ -81,7 +81,7 @@ fn most_rows(cluster: Cluster) -> Int {
 
 // What the fullest node would hold of the rows left at the end, if no boundary had ever moved.
 fn most_rows_without_moves(outcome: Outcome) -> Int {
-  ranges = outcome.cluster.first_layout.ranges.sorted_by(range => range.low[..])
+  ranges = outcome.first_layout.ranges.sorted_by(range => range.low[..])
   var counts = List.filled(ranges.size, 0), seen = Set<Str>()
   for row in reverse outcome.cluster.importer.rows {
     // Made-up names never repeat, so they're spared the search.

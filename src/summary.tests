@@ -37,6 +37,7 @@ test "a run that stalls in the middle of a move accounts for every row" {
   outcome = Outcome {
     is_settled: false,
     elapsed: 61250ms,
+    first_layout: Layout.even(3),
     cluster: cluster_in_mid_move(),
     traffic: Traffic { sent: 9000, lost: 800, repeated: 70, late: 6 },
     crashes: Crashes { total: 5, in_moves: 4 },
