@@ -162,75 +162,88 @@ importer holds back later changes to the names that it has yet to read.
 | safety/ | the proof for a whole cluster, whose claims are in world.stet |
 
 ## What's proved, checked and tested
+A move's *leader* is the crowded node, and its *helpers* are the nodes that it holds. A node that's in no
+move is *free*. A node *serves* the names in its range, which leaves out any that it has put in a parcel.
+The *importer* is the client that numbers and sends the puts, deletes and scans.
+
 **Proved of a whole cluster,** with any number of nodes, whatever messages are lost, repeated or late,
 and whenever nodes restart.
 - Every name has exactly one home: a node that serves it, or a parcel that hasn't been taken yet. When
   no move is under way, each node has one range, and exactly one node serves each name.
-- No step loses, changes or makes up the row at a name's home, except a later put or delete of that name.
-- Once a put or a delete is confirmed, no copy of it, or of an earlier one of that name, changes
-  anything at any node, wherever the name has moved.
-- A leader only counts answers from nodes that it holds, and each gives that node's exact load.
-- When a node starts recruiting, neither of its real neighbors is light enough to help.
-- A range is only packed for a recruit that has nothing left of its old one, even in a parcel.
+- No row is lost, changed or made up, except by a later put or delete of its name.
+- Once a put or a delete is confirmed, neither a copy of it nor an earlier one of that name changes any
+  row, wherever the name has moved.
+- A leader decides from the exact loads of the nodes that it holds.
+- A node only starts recruiting when neither of its neighbors is light enough to help.
+- A recruit is only sent a range once it has nothing left of its old one, even in a parcel.
 
-**Proved of one node,** whatever messages it gets, even forged ones.
+**Proved of one node,** whatever messages it gets. It believes what it's told, so a forged confirmation
+would make it drop a parcel, and a forged load could lead it to the wrong move.
 - It serves at most one range, and the rows that it serves are inside that range.
 - Cutting a range in two, or joining two, leaves each name and each row in exactly one place.
-- It keeps every row and every part of its range, either served or in a parcel, until the taker
-  confirms that parcel. Then it drops only the parcel. Only a later put or delete of its name replaces
-  or removes a row. A restart changes nothing on its disk.
+- It keeps what it gives away until the taker confirms the parcel, and then drops only that parcel.
+  Otherwise only a later put or delete of its name replaces or removes a row. A restart changes nothing
+  on its disk.
 - It gains nothing but the row or the parcel that it was sent. It takes at most one parcel for each
-  move, and takes that whole. A free node does carry out a put or a delete in its range, if that's
-  later than the name's row or, with no such row, than the range's last delete.
-- What it sends is true of its disk. It only confirms a put if it has that row or a later one, a delete
-  if no earlier row of that name is left, and a move whose parcel it has taken. Its news and answers
-  give its exact load, and a new load has a higher version.
-- Free or busy, it answers a scan that starts in its range, for all of the scan that it serves. The page
-  has exactly its rows there, each once and in order.
+  move, and takes that whole.
+- A free node carries out a put or a delete in its range, unless it's too old. That means no later than
+  the name's row or, if there's no such row, than the range's last delete.
+- It only confirms a put if it has that row or a later one, a delete if no earlier row of that name is
+  left, and a parcel if it has taken it.
+- Its news and its answers give its exact load, and newer news can be told from older.
+- Free or not, it answers a scan that starts in its range. The page has exactly the rows that it serves
+  in the scan's range, each once and in order.
 - While it's part of a move, nothing else changes its range or its rows, and a helper stays in the
   move until it's released.
-- It only slides or recruits as the policy says, from its own load and the answers that came for that
-  move. It would believe a forged answer. A slide takes just the number of rows that the policy picked,
-  and a recruit gets the upper half.
-- Thresholds double. Going by the loads that it's given, the policy always slides if a neighbor is light
-  enough, to such a neighbor, and leaves the two within a row of each other. It never recruits then, or
-  while a neighbor's load is unknown, and it only recruits a distant node that's light enough. With
-  both neighbors full, it does recruit if there's such a node, unless the lightest one has no known
-  neighbor with at most T rows to be its heir.
-- Moves are ranked in one order. Its rule for a request to hold never leaves a move waiting for one that
-  outranks it. That this keeps the moves from blocking each other for good is only tested.
+- It only slides or recruits by the rules below, going by its own load and its helpers' answers in that
+  move. A slide moves just the number of rows that was chosen, and a recruit gets the upper half.
+- When it's asked to help a move, it never makes that move wait for one that ranks higher. Moves are
+  ranked in one order, with the more crowded leader first.
 
-**Proved of the command.** It only prints a summary of a cluster that has passed the final audit. If
-any of the audit's checks fails, it exits with 3. The importer never has an unconfirmed put or delete
-in the part that a running scan has yet to read. A list of first ranges, in any order, is accepted if
-and only if it has each name exactly once. The simulation then begins with one node for each, which has
-exactly that range. Getting that list from the `--ranges` file to the simulation is only tested.
+**Proved of the choice of a move,** going by the loads that the node knows of.
+- Thresholds double.
+- If a neighbor is light enough, the choice is a slide to such a neighbor, which leaves the two within
+  a row of each other.
+- A recruit is only chosen if both neighbors are known to be too full, and it's distant and light enough.
+- If they are too full and some node is light enough, a recruit is chosen, unless the lightest node has
+  no known neighbor with at most T rows to be its heir.
+
+**Proved of the command.**
+- It only prints a scan or a report that has passed the audit, which is described below. If one of the
+  audit's checks fails, it exits with 3.
+- No put or delete is under way among the names that a running scan has yet to read.
+- A list of first ranges, in any order, is accepted if and only if it covers each name exactly once. The
+  simulation then begins with one node for each, which has exactly that range. Getting that list from the
+  `--ranges` file to the simulation is only tested.
 
 **Where the proofs stop.**
+- They don't say that a whole scan, or the final directory, matches your file. The audit checks that in
+  every run.
+- "Later" and "earlier" go by the importer's numbers. It's only tested that those follow the file's
+  order, and that a delete waits for the earlier puts, which it would otherwise shut out.
 - They cover steps that don't panic. A node panics if it's told to take a parcel that doesn't touch its
   range, or while it has one of its own. That no real run panics is only tested.
-- The cluster's proof runs the real nodes, in a small driver of its own and not in the simulation. It
-  needs first ranges with no gap or overlap, which is proved of any that the simulation starts from.
-  That the simulation never replaces a node, and forges no step of a move, is only tested.
+- The cluster's proof uses the real nodes, but not the simulation. It assumes that no node is replaced
+  and no message of a move is forged. That the simulation keeps to this is only tested.
 - A node's disk is a part of its memory that a restart leaves alone, so no step is ever half saved.
 
 **Checked in every run,** by an audit that sees all of the nodes' disks.
 - After each step that moves rows, the ranges and the undelivered parcels cover all names with no gap
   or overlap, and hold the right number of rows.
-- When a recruit gives up its range, neither of the crowded node's real neighbors is light enough.
-- Each scan gives exactly what one sorted list would after the lines before it. This is checked, and
-  not proved, but it's proved that only a scan which has passed the check is printed.
+- When a recruit gives up its range, neither of the crowded node's neighbors is light enough to help.
+- Each scan gives exactly what one sorted list would after the lines before it.
 - At the end, each name is as its last confirmed put or delete left it, or a later one that was sent.
-  No row is there twice, and nothing else is there. So a settled directory equals the final list. A run
-  only counts as settled if every line is done and no move is due.
+  No row is there twice, and nothing else is there. So a settled directory equals the final list.
+- A run only counts as settled if every line is done and no move is due.
 
-It's proved that the final audit checks both the ranges and the rows, that the ranges which it found
-only pass if they cover each name once, and that loads which it calls balanced are within the factor
-of 8. Finding the ranges on the disks, and the rest of the audit, are only tested, with forged messages
-that break its rules.
+Three things are proved of the audit itself. At the end it checks both the ranges and the rows. The
+ranges that it finds only pass if they cover each name once. It only calls loads balanced if each node
+above the first threshold has less than 8 times the rows of any other. The rest of the audit, including
+finding the ranges on the disks, is only tested, with forged messages that break its rules.
 
-**Only tested:** that a node starts a move when one is due, that the moves and the lines always finish,
-that crashes and message faults do their harm, that each option takes effect, reading the two files,
-how scans are printed, and the report's figures. The tests lose a message and crash a node at each point
-of a move, deliver old messages in any order, count the rows moved a second time from the messages, run
-generated simulations, and compare generated replays with a plain model, from even and shuffled ranges.
+**Only tested:** that a node starts a move when one is due, that moves never block each other for good,
+that the moves and the lines always finish, that crashes and message faults do their harm, that each
+option takes effect, reading the two files, how scans are printed, and the report's figures. The tests
+lose a message and crash a node at each point of a move, deliver old messages in any order, count the
+rows moved a second time from the messages, run generated simulations, and compare generated replays with
+a plain model, from even and shuffled ranges.
