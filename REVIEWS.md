@@ -29,3 +29,35 @@
    need about 50 GB. Nothing warns of that.
 4. **A ranges file with a gap is refused,** even one in names that you never use. That's the first open
    question in NOTES.md. The message gives the missing names.
+
+## 2027-01-09, at c1b0e9c: no bug found
+
+This one looked where the review above didn't. That review's four points are still open.
+
+**Tried,** with the built program:
+- The ticket's promises of unchanged output, byte for byte. 600 imports matched the builds from before
+  `--replay` (bd1c183) and before `--ranges` (69c43f1), and a file of today's first ranges matched
+  `--nodes`. 300 replays matched 69c43f1. README.md's three sample reports are exact.
+- The report, against a separate model, in 1,500 replays that fill and drain parts of the directory. They
+  had shuffled ranges, thresholds from 1, and 2 to 8 or 31 to 100 nodes. All settled. Every scan matched,
+  as did each node's rows and bar in the chart, "Balance", and the counts of rows and scans.
+- Competing moves: up to 1,000 nodes, sorted imports at threshold 1, 95% loss, and a directory filled and
+  drained 50 times, which took 15,836 moves on 50 nodes. Only `--loss 100` and `--crash 100` stalled.
+- Other large work: 10 million rows (31 seconds), 300,000 short scans of a million rows (6), a million
+  mixed lines (6), 200,000 full scans of 10 rows (14), a load that keeps crossing a threshold, names
+  that share 4,000 bytes, and a scan that prints 2.2 GB.
+- Boundaries with terminal escapes, spaces and wide letters. UTF-16, surrogates and overlong UTF-8. File
+  names that aren't UTF-8. Closed, half-read and non-blocking input, and a slow non-blocking output.
+
+**For the owner to decide**
+1. **A mistake in the replay reads like one in the ranges file.** With a good ranges file and a bad
+   replay, the whole message is `ranges: line 2: there are too many fields`. That "ranges" is the
+   program's name, and the replay's file isn't named. No ticket asks for it, but there are two files now.
+2. **A stalled run's chart can show a gap, above an Audit line that says there's none.**
+   `tmp/main --nodes 4 --rows 300 --hot z --skew 100 --loss 30 --patience 400ms --seed 165` lists three
+   nodes, the first from `g`, and says "0 between nodes". Node 0 is a recruit, whose range is in a parcel
+   with no rows. Nothing is lost, but the chart leaves out ranges in parcels, and nothing says so.
+3. **A replay's memory goes by its bytes,** and README.md gives it only by lines. A 100 MB file of
+   100,000 puts and one full scan took 0.7 GB. A 2.2 GB file of 4,400 puts and one full scan took 13 GB.
+4. **Two slips lose work with no warning, and exit with 0.** Given twice, `--replay` runs only the last
+   file. And `--ranges /dev/stdin --replay -` gives all of the input to the ranges, and replays nothing.
