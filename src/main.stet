@@ -12,6 +12,7 @@ import ./node { NodeCount }
 import ./policy { Threshold }
 import ./simulation { Patience, Settings }
 import ./summary
+import ./timeline { Timeline }
 
 // Imports a skewed directory into simulated nodes that keep one sorted range each, through crashes
 // and message faults. Reports the balance and the rows moved.
@@ -83,6 +84,11 @@ fn Options.read_replay(self) -> History? {
   history.parse(io.reader_or_stdin(file.path()).read_all())
 }
 
+spec fn has_written_every_scan() -> Bool {
+  (after audit.check_scan(_, _, _, _) returned _ { Stdout.write called })
+    and after Stdout.write(_) returned _ { Stdout.flush called }
+}
+
 fn main() -> u8 {
   // A broken rule always exits with 3, and prints no summary.
   claim if simulation.run failed audit.Violation(_) {
@@ -98,6 +104,11 @@ fn main() -> u8 {
   claim before summary.describe_scan(printed) {
     last audit.check_scan(_, _, _, audited) returned _ and audited == printed
   }
+
+  // Each scan that has passed the audit is written out before the simulation takes another step or
+  // audits another scan, since a buffer is lost on Ctrl-C.
+  claim before Timeline.advance(_) { has_written_every_scan() }
+  claim before audit.check_scan(_, _, _, _) { has_written_every_scan() }
 
   options = cli.read<Options>("ranges") catch e { return cli.report(e) }
   (first_layout, replay) = (options.read_layout(), options.read_replay()) catch e {
