@@ -20,6 +20,7 @@
 8. No late or repeated message brings back a deleted row, removes a newer one or restores an old value,
    even after the name has moved to another node.
 9. When a run begins, each node has exactly the range on its line of the `--ranges` file.
+10. A scan that has passed the audit is printed without waiting for later lines, to a pipe or a file too.
 
 ## Other rules
 - A node that's part of a move turns puts and deletes away, and the importer sends them again. It still
@@ -28,7 +29,7 @@
 - Scans run one at a time, and ask one node after another. A scan waits for the earlier puts and deletes
   in its range, and a later one waits until the scan has read past its name. A scan whose TO is at or
   before FROM asks nobody.
-- A scan is printed as soon as it has passed the audit, so a run that exits with 3 may have printed some.
+- Finished scans are audited every 50ms of simulated time. A run that exits with 3 may have printed some.
 - The `Scans` line counts finished scans. A node with no rows in a scan's range didn't give it any, and
   one that gave rows twice counts once.
 - Deleted rows count in no load and no row count, "Moved" included.

@@ -90,9 +90,11 @@ Audit     no gap or overlap, each row stored once, no needless recruit
 ```
 
 A file with a mistake is refused before anything runs, with the number of its first bad line. So is
-`--replay` with `--rows`, `--hot`, `--skew` or `--sorted`. A replay that stalls has printed only whole
-scans, up to the first unfinished one. A million puts with a thousand short scans among them take 2 to 6
-seconds, and 0.5 GB.
+`--replay` with `--rows`, `--hot`, `--skew` or `--sorted`. Each scan is printed as soon as it has passed
+the audit, to a pipe or a file too, so Ctrl-C keeps those that have. A replay that stalls has printed only
+whole scans, up to the first unfinished one.
+
+A million puts with a thousand short scans among them take 2 to 6 seconds, and 0.5 GB.
 
 ## Starting from your own ranges
 `--ranges FILE` takes the place of `--nodes`, which divides the alphabet evenly. Each line is FROM, one
@@ -211,6 +213,8 @@ would make it drop a parcel, and a forged load could lead it to the wrong move.
 **Proved of the command.**
 - It only prints a scan or a report that has passed the audit, which is described below. If one of the
   audit's checks fails, it exits with 3.
+- Once a scan has passed the audit, it writes to standard output and flushes that, before the simulation
+  takes another step or audits another scan. That what it writes is the scan's text is only tested.
 - No put or delete is under way among the names that a running scan has yet to read.
 - A list of first ranges, in any order, is accepted if and only if it covers each name exactly once. The
   simulation then begins with one node for each, which has exactly that range. Getting that list from the

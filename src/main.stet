@@ -122,10 +122,11 @@ fn main() -> u8 {
 
   var is_settled = false
   io.with_stdout(add => {
-    outcome = simulation.run(
-      options.settings(first_layout, replay),
-      scan => add(summary.describe_scan(scan)),
-    )
+    outcome = simulation.run(options.settings(first_layout, replay), scan => {
+      add(summary.describe_scan(scan))
+      _ = Stdout.flush()  // If output was lost, the next `add` fails, or else `with_stdout` does.
+    })
+
     if not options.quiet { add(summary.describe(outcome)) }
     is_settled = outcome.is_settled
   }) catch e {
