@@ -47,6 +47,7 @@ test "a run that stalls in the middle of a move accounts for every row" {
     node  from     rows
        0  (start)     3  ##############################
        1  i           1  ##########
+       -  r           2  on its way from node 2 to node 1
 
     Result    stalled after 61.25s of simulated time, with 5 of 7 rows confirmed and 2 between nodes
     Balance   0 to 3 rows a node; with no moves, up to 4
