@@ -21,6 +21,7 @@
    even after the name has moved to another node.
 9. When a run begins, each node has exactly the range on its line of the `--ranges` file.
 10. A scan that has passed the audit is printed without waiting for later lines, to a pipe or a file too.
+11. Settled or stalled, every name lies in exactly one line of the chart, which says where it really is.
 
 ## Other rules
 - A node that's part of a move turns puts and deletes away, and the importer sends them again. It still

@@ -43,6 +43,11 @@ and 4 if the output couldn't be written. A closed pipe ends it quietly with 141.
 that couldn't be written, gives 101, and memory that the system refuses gives 102. `--quiet` leaves out
 the report, and a run that stalls then says so on standard error.
 
+In a stalled run's chart, a range that has been given away and not yet taken has a line of its own, even
+if it has no rows. Once it's taken it shows only in its taker's line, and a node with no range has none.
+
+       -  n            8  on its way from node 2 to node 1
+
 A million rows take about 3 seconds. Nodes cost more, since each hears from all of the others: 100 take
 under a second, and 500 about 20 seconds. Memory grows with the square of their number, to 0.5 GB for
 1,000 nodes and 2 GB for 2,000. `--nodes` has no limit, but 10,000 would need about 50 GB.
@@ -247,7 +252,8 @@ finding the ranges on the disks, is only tested, with forged messages that break
 
 **Only tested:** that a node starts a move when one is due, that moves never block each other for good,
 that the moves and the lines always finish, that crashes and message faults do their harm, that each
-option takes effect, reading the two files, how scans are printed, and the report's figures. The tests
-lose a message and crash a node at each point of a move, deliver old messages in any order, count the
-rows moved a second time from the messages, run generated simulations, and compare generated replays with
-a plain model, from even and shuffled ranges.
+option takes effect, reading the two files, how scans are printed, and the report's figures and chart.
+The tests lose a message and crash a node at each point of a move, deliver old messages in any order,
+count the rows moved a second time from the messages, check the chart after each step of generated moves,
+run generated simulations, and compare generated replays with a plain model, from even and shuffled
+ranges.

@@ -16,53 +16,56 @@ pub table Violation | message: LogLine {
   wrong_scan        | "a scan didn't give what one sorted list would"
 }
 
+// A shard on a node's disk. If it has a `taker`, the node has given it away, and it's on its way.
+pub data Home { node: NodeId, shard: read Shard, taker: NodeId? = none }
+
 // Every shard in alphabetical order, including each parcel that its taker doesn't have yet.
-fn shards_of(nodes: [Node]) -> List<read Shard> {
-  var shards = List<read Shard>()
+pub fn homes_of(nodes: [Node]) -> List<Home> {
+  var homes = List<Home>()
   for node in nodes {
-    if node.holdings.shard is some(kept) { shards.push(kept) }
+    if node.holdings.shard is some(kept) { homes.push(Home { node: node.id, shard: kept }) }
     if node.holdings.parcel is some(parcel)
         and not nodes[parcel.to].holdings.serves(parcel.shard.range.low) {
-      shards.push(parcel.shard.value)
+      homes.push(Home { node: node.id, shard: parcel.shard.value, taker: parcel.to })
     }
   }
 
-  shards.sort_with((a, b) => a.range.low < b.range.low)
-  shards
+  homes.sort_with((a, b) => a.shard.range.low < b.shard.range.low)
+  homes
 }
 
 // Each name is in exactly one shard's range, and the shards hold `row_count` rows between them.
 pub fn check_ranges(nodes: [Node], row_count: Int) {
   claim if succeeds {
-    shards_of(nodes).sum(shard => shard.rows.size) == row_count and every name: Text {
-      shards_of(nodes).count(shard => shard.range.covers(name)) == 1
+    homes_of(nodes).sum(home => home.shard.rows.size) == row_count and every name: Text {
+      homes_of(nodes).count(home => home.shard.range.covers(name)) == 1
     }
   }
 
-  shards = shards_of(nodes)
-  check_coverage(shards)
-  found = shards.sum(shard => shard.rows.size)
+  homes = homes_of(nodes)
+  check_coverage(homes)
+  found = homes.sum(home => home.shard.rows.size)
   if found < row_count { fail Violation.row_lost }
   if found > row_count { fail Violation.row_invented }
 }
 
-// `shards` have to be in alphabetical order to pass.
-fn check_coverage(shards: [read Shard]) {
+// `homes` have to be in alphabetical order to pass.
+fn check_coverage(homes: [Home]) {
   claim if succeeds {
-    every name: Text { shards.count(shard => shard.range.covers(name)) == 1 }
+    every name: Text { homes.count(home => home.shard.range.covers(name)) == 1 }
   }
 
   var covered_to: Text? = ""
-  for at, shard in shards {
+  for at, home in homes {
     invariant every name: Text {
-      shards[..at].count(done => done.range.covers(name))
+      homes[..at].count(done => done.shard.range.covers(name))
         == if covered_to is some(limit) and name >= limit { 0 } else { 1 }
     }
 
     end = covered_to else fail Violation.overlap
-    if shard.range.low < end { fail Violation.overlap }
-    if shard.range.low > end { fail Violation.gap }
-    covered_to = shard.range.high
+    if home.shard.range.low < end { fail Violation.overlap }
+    if home.shard.range.low > end { fail Violation.gap }
+    covered_to = home.shard.range.high
   }
 
   if covered_to is not none { fail Violation.gap }
@@ -86,8 +89,8 @@ pub fn check_rows(nodes: [Node], importer: Importer) {
     }
   }
 
-  for shard in shards_of(nodes) {
-    for entry in shard.rows.iter() {
+  for home in homes_of(nodes) {
+    for entry in home.shard.rows.iter() {
       confirmed = unseen.swap_remove(entry.key) else fail Violation.row_invented
       if not may_have(sent, in_doubt, confirmed, entry.key, entry.value) {
         fail Violation.row_invented

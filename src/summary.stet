@@ -1,5 +1,6 @@
 // Describes a finished run: who holds what, how even that is, and what it cost.
 import unicode
+import ./audit
 import ./cluster { Cluster, Moved, Scanned }
 import ./network { Traffic }
 import ./shard { Entry }
@@ -30,16 +31,18 @@ pub fn describe_scan(entries: [Entry]) -> Text {
   text
 }
 
-// One line for each range, in alphabetical order.
+// One line for each of the ranges that the audit checks, in alphabetical order.
 fn chart(cluster: Cluster) -> Text {
-  loads = cluster.loads()
   most = most_rows(cluster)
   var lines: List<List<Text>> = [["node", "from", "rows"]]
-  for load in loads {
-    from = if load.range.low.is_empty() { "(start)" } else { load.range.low }
-    var line: List<Text> = ["{load.node}", from, load.rows.with_commas()]
-    if load.rows > 0 {
-      line.push("#".repeat((load.rows * bar_width).ceil_div(most)))
+  for home in audit.homes_of(cluster.nodes) {
+    (low, rows) = (home.shard.range.low[..], home.shard.rows.size)
+    node = if home.taker is none { "{home.node}" } else { "-" }
+    var line: List<Text> = [node, if low.is_empty() { "(start)" } else { low }, rows.with_commas()]
+    if home.taker is some(taker) {
+      line.push("on its way from node {home.node} to node {taker}")
+    } else if rows > 0 {
+      line.push("#".repeat((rows * bar_width).ceil_div(most)))
     }
 
     lines.push(line)
