@@ -521,3 +521,13 @@ test "a stalled replay's chart has a line for each range that's on its way" with
     }
   })
 }
+
+test "a second file is refused, and doesn't replace the first" with scenarios {
+  with_tool(() => {
+    write_file("a.tsv", "put\tann\t1\nscan\n")
+    write_file("b.tsv", "put\tbo\t2\nscan\n")
+    write_file("ranges.tsv", "\tm\nm\t\n")
+    expect_refusal(run_command("--replay a.tsv --quiet --replay b.tsv"), "--replay")
+    expect_refusal(run_command("--ranges=ranges.tsv --rows 10 --ranges ranges.tsv"), "--ranges")
+  })
+}
