@@ -531,3 +531,39 @@ test "a second file is refused, and doesn't replace the first" with scenarios {
     expect_refusal(run_command("--ranges=ranges.tsv --rows 10 --ranges ranges.tsv"), "--ranges")
   })
 }
+
+type OptionName = ranges | replay | threshold | seed
+type Choice = Int where 1 <= it <= 3
+data OptionUse { option: OptionName, choice: Choice, is_joined: Bool }
+
+// Of each option's three files, the last doesn't exist.
+fn OptionUse.words(self) -> Text {
+  value = if @option is :ranges | :replay { "{@option.name}{@choice}.tsv" } else { "{@choice}" }
+  "--{@option.name}{if @is_joined { "=" } else { " " }}{value}"
+}
+
+fn run_with_options(given: [OptionUse]) -> CommandResult {
+  rows = if given.any(use => use.option is :replay) { "" } else { "--rows 9 " }
+  run_command(rows + given.map(use => use.words()).join(" "))
+}
+
+test "no file that's named is ignored, and other options take their last value" (
+  given: List<OptionUse>,
+) with scenarios {
+  repeated = [OptionName.ranges, :replay].filter(name => given.count(use => use.option == name) > 1)
+  with_tool(() => {
+    write_file("ranges1.tsv", "\t\n")
+    write_file("ranges2.tsv", "\tm\nm\t\n")
+    write_file("replay1.tsv", as_lines("put al, put bo, put cy, scan"))
+    write_file("replay2.tsv", as_lines("scan"))
+    result = run_with_options(given)
+    if repeated.is_empty() {
+      last_uses = OptionName.all.filter_map(name => given.last_where(use => use.option == name))
+      expect result == run_with_options(last_uses)
+      is_missing = given.any(use => use.option is :ranges | :replay and use.choice == 3)
+      expect result.exit_code == if is_missing { 2 } else { 0 }
+    }
+
+    for option in repeated { expect_refusal(result, "--{option.name}") }
+  })
+}
