@@ -41,7 +41,8 @@ The same options always give the same run. The exit code is 0 if the nodes settl
 were so bad that they stalled, 2 for a wrong option or input file, 3 if the audit found a broken rule,
 and 4 if the output couldn't be written. A closed pipe ends it quietly with 141. A panic, or `--help`
 that couldn't be written, gives 101, and memory that the system refuses gives 102. `--quiet` leaves out
-the report, and a run that stalls then says so on standard error.
+the report, and a run that stalls then says so on standard error. A second `--replay` or `--ranges` is
+refused with 2, and any other option takes its last value.
 
 In a stalled run's chart, a range that has been given away and not yet taken has a line of its own, even
 if it has no rows. Once it's taken it shows only in its taker's line, and a node with no range has none.

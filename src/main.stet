@@ -61,9 +61,22 @@ fn Options.settings(self, take first_layout: Layout, take replay: History?) -> S
   }
 }
 
-// Fails if any of the others was given. Options can't tell, if one has its default value.
+// Options can't tell, since it has only the last value, which may be the default.
+fn times_given(option: Str) -> Size { Env.args().count(argument => argument.cut('=').0 == option) }
+
+// Fails if any of these options was given more than once.
+fn refuse_repeats(options: [Str]) {
+  repeated = options.filter(option => times_given(option) > 1)
+  if repeated.is_empty() { return }
+  fail cli.invalid(
+    "ranges",
+    system.unquoted_line("{repeated.join(" and ")} can only be given once"),
+  )
+}
+
+// Fails if any of the others was given.
 fn refuse_clash(option: Str, others: [Str]) {
-  clashing = others.filter(other => Env.args().any(argument => argument.cut('=').0 == other))
+  clashing = others.filter(other => times_given(other) > 0)
   if clashing.is_empty() { return }
   message = "{option} can't be used with {clashing.join(" or ")}"
   fail cli.invalid("ranges", system.unquoted_line(message))
@@ -111,6 +124,7 @@ fn main() -> u8 {
   claim before audit.check_scan(_, _, _, _) { has_written_every_scan() }
 
   options = cli.read<Options>("ranges") catch e { return cli.report(e) }
+  refuse_repeats(["--ranges", "--replay"]) catch e { return cli.report(e) }
   (first_layout, replay) = (options.read_layout(), options.read_replay()) catch e {
     return match e {
       cli.Error(clash) => cli.report(clash)
