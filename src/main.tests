@@ -567,3 +567,17 @@ test "no file that's named is ignored, and other options take their last value" 
     for option in repeated { expect_refusal(result, "--{option.name}") }
   })
 }
+
+test "a mistake in a replay names its file, or standard input" with scenarios {
+  with_tool(() => {
+    write_file("ranges.tsv", "\tm\nm\t\n")
+    expect_refusal(
+      replay("put ann 1, put bo 2 3", "--ranges ranges.tsv"),
+      "ranges: work.tsv: line 2: there are too many fields",
+    )
+    expect_refusal(
+      run_command("--replay -", "scan\n\nget\tann\n"),
+      "ranges: standard input: line 3: the command has to be put, delete or scan",
+    )
+  })
+}
