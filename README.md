@@ -95,10 +95,11 @@ Crashes   0, with 0 in the middle of a move
 Audit     no gap or overlap, each row stored once, no needless recruit
 ```
 
-A file with a mistake is refused before anything runs, with the number of its first bad line. So is
-`--replay` with `--rows`, `--hot`, `--skew` or `--sorted`. Each scan is printed as soon as it has passed
-the audit, to a pipe or a file too, so Ctrl-C keeps those that have. A replay that stalls has printed only
-whole scans, up to the first unfinished one.
+A file with a mistake is refused before anything runs, with its name, or `standard input`, and the number
+of its first bad line. `--replay` with `--rows`, `--hot`, `--skew` or `--sorted` is refused too.
+
+Each scan is printed as soon as it has passed the audit, even to a pipe or a file, so Ctrl-C keeps what
+came before it. A replay that stalls has printed only whole scans, up to the first unfinished one.
 
 A million puts with a thousand short scans among them take 2 to 6 seconds, and 0.5 GB.
 

@@ -91,10 +91,14 @@ fn Options.read_layout(self) -> Layout {
   layout_file.parse(contents) catch mistake { fail BadRanges { file, mistake } }
 }
 
+data BadReplay { input: LogLine, line: history.BadLine }
+
 fn Options.read_replay(self) -> History? {
   file = try @replay
   refuse_clash("--replay", ["--rows", "--hot", "--skew", "--sorted"])
-  history.parse(io.reader_or_stdin(file.path()).read_all())
+  input: LogLine = if file.file() is some(named) { "{named}" } else { "standard input" }
+  contents = io.reader_or_stdin(file.path()).read_all()
+  history.parse(contents) catch line { fail BadReplay { input, line } }
 }
 
 spec fn has_written_every_scan() -> Bool {
@@ -130,7 +134,8 @@ fn main() -> u8 {
       cli.Error(clash) => cli.report(clash)
       io.Error(reason) => io.report(2, "ranges: {reason}")
       BadRanges(bad) => io.report(2, "ranges: {bad.file}: {bad.mistake}")
-      history.BadLine(line) => io.report(2, "ranges: line {line.number}: {line.mistake.message}")
+      BadReplay(bad) =>
+        io.report(2, "ranges: {bad.input}: line {bad.line.number}: {bad.line.mistake.message}")
     }
   }
 
