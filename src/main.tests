@@ -601,3 +601,15 @@ test "every mistake in a replay says which input and line it's in" with scenario
       == CommandResult { exit_code: 2, stderr: "ranges: {name}: line 3: {mistake.message}\n" }
   })
 }
+
+test "the help says that a replay is only read" with scenarios {
+  with_tool(() => {
+    result = run_command(each("--help", "-h"))
+    expect result.exit_code == 0 and result.stderr == ""
+    expect result.stdout.starts_with("usage: ranges [options]\n")
+    expect result.stdout.contains(
+      "\n  --replay FILE     do this file's puts, deletes and scans, and make up no rows"
+        + " (- for standard input)\n"
+    )
+  })
+}
