@@ -61,6 +61,13 @@ fn Options.settings(self, take first_layout: Layout, take replay: History?) -> S
   }
 }
 
+// std/cli says that any FileOrDash may be standard output, but a replay is only read.
+fn print_help(lines: [LogLine]) {
+  for line in lines {
+    Console.print(line.replace("standard input or output", "standard input"))
+  }
+}
+
 // Options can't tell, since it has only the last value, which may be the default.
 fn times_given(option: Str) -> Size { Env.args().count(argument => argument.cut('=').0 == option) }
 
@@ -127,7 +134,12 @@ fn main() -> u8 {
   claim before Timeline.advance(_) { has_written_every_scan() }
   claim before audit.check_scan(_, _, _, _) { has_written_every_scan() }
 
-  options = cli.read<Options>("ranges") catch e { return cli.report(e) }
+  options = cli.read<Options>("ranges", prints_help: false) catch e {
+    if e.reason is not :help { return cli.report(e) }
+    print_help(e.help)
+    return 0
+  }
+
   refuse_repeats(["--ranges", "--replay"]) catch e { return cli.report(e) }
   (first_layout, replay) = (options.read_layout(), options.read_replay()) catch e {
     return match e {
