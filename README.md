@@ -49,9 +49,22 @@ if it has no rows. Once it's taken it shows only in its taker's line, and a node
 
        -  n            8  on its way from node 2 to node 1
 
-A million rows take about 3 seconds. Nodes cost more, since each hears from all of the others: 100 take
-under a second, and 500 about 20 seconds. Memory grows with the square of their number, to 0.5 GB for
-1,000 nodes and 2 GB for 2,000. `--nodes` has no limit, but 10,000 would need about 50 GB.
+## What a run costs
+Nothing below has a limit, and nothing warns you before a run starts.
+
+- **Rows.** On the default 12 nodes, a million made-up rows take about 3 seconds. A replay of a million
+  short puts, with a thousand short scans among them, takes 2 to 6 seconds and 0.5 GB.
+- **Nodes** cost more, since each hears from all of the others. The default import takes under a second on
+  100 nodes, and 15 to 20 seconds on 500. Memory grows with the square of their number, to 0.5 GB for
+  1,000 nodes and 2 GB for 2,000. So 10,000 would need about 50 GB.
+- **Each line of a ranges file** is a node, and costs the same time and memory. 2,000 lines take about
+  1.9 GB and 20 seconds, even with no rows.
+- **Scans on many nodes** take far longer than an import. A scan asks the nodes in its range one by one,
+  even those with no rows, and all of the nodes keep sending news meanwhile. 100 full scans of an empty
+  directory take under 2 seconds on 100 nodes, over 30 seconds on 250, and 5 to 7 minutes on 500.
+- **A replay's memory** goes by its bytes as well as its lines. Allow about 7 times the file's size if it
+  has a full scan, and more if its lines are short. A 100 MB file of 100,000 puts takes 0.35 GB, or
+  0.7 GB with one full scan.
 
 ## Replaying your own directory
 `--replay FILE` takes its work from a UTF-8 file, or from standard input for `-`. Single tabs separate
@@ -100,8 +113,6 @@ of its first bad line. `--replay` with `--rows`, `--hot`, `--skew` or `--sorted`
 
 Each scan is printed as soon as it has passed the audit, even to a pipe or a file, so Ctrl-C keeps what
 came before it. A replay that stalls has printed only whole scans, up to the first unfinished one.
-
-A million puts with a thousand short scans among them take 2 to 6 seconds, and 0.5 GB.
 
 ## Starting from your own ranges
 `--ranges FILE` takes the place of `--nodes`, which divides the alphabet evenly. Each line is FROM, one
