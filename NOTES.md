@@ -1,12 +1,7 @@
 # Notes
 
 ## Open questions about the spec
-- **What should `--ranges` do with a file that leaves a gap, or whose ranges overlap?** The ticket
-  doesn't list those among its refusals. But running one would break rule 1, and mending it would break
-  rule 9, so it's refused with 2 before anything runs. So is a file with no ranges.
-- **May a line of that file have its TO at or before its FROM,** as a scan's may? It's refused with 2,
-  even if the other lines cover every name. The alternative is a spare node with no range, which today's
-  rules would never slide to or recruit.
+None.
 
 ## Rules that must always hold
 1. Every name has one home. Settled ranges cover all keys, with no gap and no overlap.
@@ -41,6 +36,8 @@
   follows it.
 - `--replay` refuses `--rows`, `--hot` and `--skew`, and `--ranges` refuses `--nodes`, even at their
   default values. `--ranges -` is refused, so write `./-` for a file of that name.
+- A ranges file with no ranges is refused with 2. So is one with a TO at or before its FROM, even if the
+  other lines cover every name.
 - Only one mistake in a ranges file is reported: the first line with the wrong tabs or bad UTF-8, or else
   the first whose range has no names, or else the gap or overlap that's first in the alphabet.
 - A node also makes a move when news shows that one is due, and not only as it crosses a threshold.
