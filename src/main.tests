@@ -27,6 +27,32 @@ test "one row past the threshold slides half of the rows to the neighbor" with s
   })
 }
 
+test "a sorted import under one letter, by the last --nodes and --seed" with scenarios {
+  options = "--nodes 2 --nodes=6 --rows 400 --sorted --hot q --skew 100 --threshold 4"
+  with_tool(() => {
+    expect run_command("{options} --seed 9 --seed 3") == CommandResult {
+      stdout: """
+        node  from      rows
+           0  (start)     60  ###################
+           4  qeivsctl    50  ################
+           5  qhnrkbtl    39  #############
+           2  qkotglcy    86  ############################
+           1  qqrrjofr    70  #######################
+           3  quecffwv    95  ##############################
+
+        Result    settled after 1.95s of simulated time, with 400 rows
+        Balance   39 to 95 rows a node (2.44 to 1); with no moves, up to 400
+        Moves     11 slides and 4 recruits, from 22 attempts
+        Moved     297 rows: 112 slid, 49 from recruits, 136 to recruits
+        Messages  4,588 sent: 444 lost, 192 repeated, 89 late
+        Crashes   2, with 1 in the middle of a move
+        Audit     no gap or overlap, each row stored once, no needless recruit
+
+        """,
+    }
+  })
+}
+
 test "each option reaches the simulation" with scenarios {
   is_sorted = each(false, true)
   settings = Settings {
@@ -194,6 +220,37 @@ test "a stalled replay's report counts its lines" with scenarios {
       and result.stdout.starts_with("0 rows\nnode")
     expect result.stdout.contains("with 1 of 4 lines done and 0 rows between nodes\n")
     expect result.stdout.contains("Scans     1 scan gave 0 rows, from at most 0 nodes each\n")
+  })
+}
+
+test "a stalled replay's \"with no moves\" counts what the whole file would leave" with scenarios {
+  with_tool(() => {
+    result = replay(
+      "put al 1, put bo 2, put cy 3, put di 4, put mo 5, put al 6, delete bo, delete zed, "
+        + "scan z a, scan, put ed 7, delete cy, put cy 8",
+      "--nodes 3 --loss 100 --patience 1s",
+    )
+
+    expect result == CommandResult {
+      exit_code: 1,
+      stdout: """
+        0 rows
+        node  from     rows
+           0  (start)     0
+           1  i           0
+           2  r           0
+
+        Result    stalled after 1.10s of simulated time, with 1 of 13 lines done and 0 rows between nodes
+        Balance   0 to 0 rows a node; with no moves, up to 4
+        Moves     0 slides and 0 recruits, from 0 attempts
+        Moved     0 rows: 0 slid, 0 from recruits, 0 to recruits
+        Scans     1 scan gave 0 rows, from at most 0 nodes each
+        Messages  123 sent: 123 lost, 0 repeated, 0 late
+        Crashes   0, with 0 in the middle of a move
+        Audit     no gap or overlap, each row stored once, no needless recruit
+
+        """,
+    }
   })
 }
 
@@ -602,14 +659,63 @@ test "every mistake in a replay says which input and line it's in" with scenario
   })
 }
 
-test "the help says that a replay is only read" with scenarios {
+test "of several mistakes, only the first in this order is reported" with scenarios {
+  (options, message) = each(
+    (
+      "--replay a.tsv --ranges b.tsv --replay=- --ranges c.tsv --nodes 3",
+      "--ranges and --replay can only be given once (see --help)",
+    ),
+    (
+      "--replay work.tsv --rows 5 --ranges gap.tsv --nodes 3",
+      "--ranges can't be used with --nodes (see --help)",
+    ),
+    (
+      "--replay work.tsv --rows 5 --ranges gap.tsv",
+      `gap.tsv: there's a gap: no range has the names from "g" to "n"`,
+    ),
+    (
+      "--replay work.tsv --ranges gap.tsv",
+      `gap.tsv: there's a gap: no range has the names from "g" to "n"`,
+    ),
+    (
+      "--replay work.tsv --skew 90 --rows=10000",
+      "--replay can't be used with --rows or --skew (see --help)",
+    ),
+    ("--replay work.tsv", "work.tsv: line 1: the name is empty or missing"),
+  )
+
   with_tool(() => {
-    result = run_command(each("--help", "-h"))
-    expect result.exit_code == 0 and result.stderr == ""
-    expect result.stdout.starts_with("usage: ranges [options]\n")
-    expect result.stdout.contains(
-      "\n  --replay FILE     do this file's puts, deletes and scans, and make up no rows"
-        + " (- for standard input)\n"
-    )
+    write_file("gap.tsv", "n\t\n\tg\n")
+    write_file("work.tsv", "delete\t\nget\tann\n")
+    expect run_command(options) == CommandResult { exit_code: 2, stderr: "ranges: {message}\n" }
+  })
+}
+
+test "the help lists every option, and says that a replay is only read" with scenarios {
+  with_tool(() => {
+    expect run_command(each("--help", "-h")) == CommandResult {
+      stdout: """
+        usage: ranges [options]
+        Imports a skewed directory into simulated nodes that keep one sorted range each, through crashes
+        and message faults. Reports the balance and the rows moved.
+          --nodes N         how many nodes share the directory (at least 1) (12 by default)
+          --ranges FILE     start a node with each of this file's ranges: FROM, a tab, and TO
+          --rows N          how many rows to import (at least 0) (10000 by default)
+          --threshold N     the first threshold, in rows; each later one is double (at least 1) (16 by default)
+          --hot LETTERS     the letters that names pile up under, one after another (msb by default)
+          --skew PERCENT    the share of names that are put under those letters (0 to 100) (90 by default)
+          --sorted          import in alphabetical order
+          --replay FILE     do this file's puts, deletes and scans, and make up no rows (- for standard input)
+          --loss PERCENT    the chance that a message is lost (0 to 100) (10 by default)
+          --repeat PERCENT  the chance that a message arrives twice (0 to 100) (5 by default)
+          --late PERCENT    the chance that a message takes up to 2s, and not 10ms (0 to 100) (2 by default)
+          --crash PERCENT   the chance that a node crashes, at each tick and each step of a move (0 to 100) (1 by default)
+          --patience TIME   give up after this much simulated time without progress (600s by default)
+          --seed N          the same seed repeats the same run (1 by default)
+          --quiet           leave out the report
+          -h, --help
+
+        """,
+    }
   })
 }

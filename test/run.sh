@@ -32,8 +32,21 @@ done
 diff first second
 
 # This is the run that README.md shows. If a change to the nodes alters it, update both.
-tail -n 7 first > summary
-diff - summary <<'END'
+diff - first <<'END'
+node  from       rows
+   1  (start)   1,065  ############################
+   5  bizncqen  1,053  ###########################
+   3  brylqvml  1,176  ##############################
+   4  iimbfoad    845  ######################
+  11  mgcddqru    563  ###############
+   9  mletzimc    374  ##########
+   6  mojdzbpc    519  ##############
+   7  msnfiwab    364  ##########
+   0  mvlttdjf    865  #######################
+   8  sboltxlk    981  ##########################
+  10  sjxvkhwi  1,072  ############################
+   2  stcaszzw  1,123  #############################
+
 Result    settled after 8.00s of simulated time, with 10,000 rows
 Balance   364 to 1,176 rows a node (3.23 to 1); with no moves, up to 3,119
 Moves     21 slides and 5 recruits, from 55 attempts
