@@ -5,7 +5,7 @@ import ./history { Scan }
 import ./importer { Importer }
 import ./node { Node }
 import ./policy { Load, NodeId, Threshold }
-import ./shard { Entry, Row, Shard, Version }
+import ./shard { Entry, Change, Shard, Version }
 
 pub table Violation | message: LogLine {
   gap               | "some names have no range"
@@ -71,21 +71,22 @@ fn check_coverage(homes: [Home]) {
   if covered_to is not none { fail Violation.gap }
 }
 
-// Each name has its last confirmed row exactly once, or else a later one that has been sent, and
-// nothing else is stored. So once all are confirmed, the directory equals the final list.
+// Each name is as its last confirmed change left it, or a later one that has been sent. No row is
+// stored twice, and nothing else is stored. So once all are confirmed, the directory equals the
+// final list.
 pub fn check_rows(nodes: [Node], importer: Importer) {
-  sent = importer.rows[..importer.offered]
+  sent = importer.changes[..importer.offered]
 
-  // For each name that was sent, the index of its last confirmed row.
+  // For each name that was sent, the index of its last confirmed change.
   var unseen = Map<Str, Int?>()
   unseen.reserve(sent.size)
   var in_doubt = List<Int>()
-  for index, row in sent {
+  for index, change in sent {
     if importer.is_confirmed(index) {
-      unseen[row.name] = index
+      unseen[change.name] = index
     } else {
       in_doubt.push(index)
-      _ = unseen.get_or_insert(row.name, none)
+      _ = unseen.get_or_insert(change.name, none)
     }
   }
 
@@ -103,9 +104,9 @@ pub fn check_rows(nodes: [Node], importer: Importer) {
   }
 }
 
-// True if `found` is what a name's last confirmed row leaves, or a later one that's in doubt. Both
-// are given as indexes of `sent`.
-fn may_have(sent: [Row], in_doubt: [Int], confirmed: Int?, name: Str, found: Version?) -> Bool {
+// True if `found` is what a name's last confirmed change leaves, or a later one that's in doubt.
+// Both are given as indexes of `sent`.
+fn may_have(sent: [Change], in_doubt: [Int], confirmed: Int?, name: Str, found: Version?) -> Bool {
   (if confirmed is some(last) { found == sent[last].version() } else { found is none })
     or in_doubt.any(index => {
       sent[index].name == name
@@ -114,7 +115,7 @@ fn may_have(sent: [Row], in_doubt: [Int], confirmed: Int?, name: Str, found: Ver
     })
 }
 
-// The one sorted list that scans are compared with, after the first `applied` puts and deletes.
+// The one sorted list that scans are compared with, after the first `applied` changes.
 pub type Reference {
   values: sorted.SortedMap<Text, Text> = sorted.SortedMap.new(),
   applied: Size = 0,
@@ -122,13 +123,13 @@ pub type Reference {
 
 pub fn Reference.new() -> Reference { Reference {} }
 
-// The scan gave exactly what the rows before it leave in its range. Check scans in their order.
-pub fn check_scan(edit reference: Reference, rows: [Row], scan: Scan, found: [Entry]) {
-  for row in rows[reference.applied..scan.after] {
-    if row.value is some(value) {
-      _ = reference.values.put(row.name, value)
+// The scan gave exactly what the changes before it leave in its range. Check scans in their order.
+pub fn check_scan(edit reference: Reference, changes: [Change], scan: Scan, found: [Entry]) {
+  for change in changes[reference.applied..scan.after] {
+    if change.value is some(value) {
+      _ = reference.values.put(change.name, value)
     } else {
-      _ = reference.values.remove(row.name)
+      _ = reference.values.remove(change.name)
     }
   }
 

@@ -8,7 +8,7 @@ import ./messages { Address, Envelope }
 import ./node { Node }
 import ./policy { Load, NodeId, Threshold }
 import ./ranges { Range }
-import ./shard { Entry, Row }
+import ./shard { Entry, Change }
 
 // The parcels of one kind that have been sent, each counted once however often it's repeated.
 pub data Tally { parcels: Size = 0, rows: Size = 0 }
@@ -35,14 +35,14 @@ pub type Cluster {
 pub fn Cluster.new(
   first_layout: Layout,
   first_threshold: Threshold,
-  take rows: List<Row>,
+  take changes: List<Change>,
   take scans: List<Scan> = [],
 ) -> Cluster {
   claim result.has_ranges(first_layout.ranges)
 
   ranges = first_layout.ranges
   nodes = List.filled_by(ranges.size, id => Node(id, ranges.size, first_threshold, ranges[id]))
-  Cluster { first_threshold, nodes, importer: Importer(rows, scans) }
+  Cluster { first_threshold, nodes, importer: Importer(changes, scans) }
 }
 
 // True if there's a node for each range, and it serves exactly that one.
@@ -91,7 +91,7 @@ pub fn Cluster.deliver(edit self, envelope: Envelope) -> List<Envelope> {
 pub fn Cluster.take_scans<E>(edit self, on_scan: fn([Entry]) fails E) {
   for listing in @importer.take_listings() {
     scan = @importer.scans[@scanned.scans]
-    audit.check_scan(edit @reference, @importer.rows, scan, listing.entries)
+    audit.check_scan(edit @reference, @importer.changes, scan, listing.entries)
     @scanned.scans += 1
     @scanned.rows += listing.entries.size
     @scanned.most_nodes = max(@scanned.most_nodes, listing.givers.size)

@@ -83,8 +83,8 @@ const row_count = 40
 // Audits the cluster after every step, and then lets it settle.
 fn play(seed: Int, node_count: NodeCount, threshold: Threshold, hot: names.Letters) -> Moved {
   var rng = random.new(seed)
-  rows = names.make_rows(edit rng, row_count, hot, 90)
-  var game = Adversary { cluster: Cluster(Layout.even(node_count), threshold, rows), rng }
+  puts = names.make_puts(edit rng, row_count, hot, 90)
+  var game = Adversary { cluster: Cluster(Layout.even(node_count), threshold, puts), rng }
   for _ in 0..3000 {
     game.misbehave()
     audit.check_ranges(game.cluster.nodes, game.cluster.stored_rows)
@@ -101,7 +101,7 @@ fn play(seed: Int, node_count: NodeCount, threshold: Threshold, hot: names.Lette
   // Scanning the nodes in order gives the sorted directory, and nobody is left without a range.
   loads = game.cluster.loads()
   scan = loads.flat_map(load => game.cluster.nodes[load.node].holdings.shard?.rows.keys() else [])
-  expect scan == rows.map(row => row.name).sorted() and loads.size == node_count
+  expect scan == puts.map(put => put.name).sorted() and loads.size == node_count
   expect loads.all(a => a.rows <= threshold or loads.all(b => a.rows < 8 * b.rows))
   expect game.cluster.moved == game.moved_by_mail()
   game.cluster.moved
@@ -149,7 +149,7 @@ fn play_replay(seed: Int, node_count: NodeCount, threshold: Threshold) -> Int {
   file = model.make_file(edit rng, 80)
   work = history.parse(file)
   var game = Adversary {
-    cluster: Cluster(Layout.even(node_count), threshold, work.rows, work.scans),
+    cluster: Cluster(Layout.even(node_count), threshold, work.changes, work.scans),
     rng,
   }
 
@@ -236,8 +236,8 @@ fn printed_chart(cluster: Cluster) -> List<Text> {
 // many after.
 fn play_charts(seed: Int, node_count: NodeCount, threshold: Threshold) -> (Int, Int) {
   var rng = random.new(seed), untaken = 0, taken = 0
-  rows = names.make_rows(edit rng, row_count, "cp", 90)
-  var game = Adversary { cluster: Cluster(Layout.even(node_count), threshold, rows), rng }
+  puts = names.make_puts(edit rng, row_count, "cp", 90)
+  var game = Adversary { cluster: Cluster(Layout.even(node_count), threshold, puts), rng }
   for _ in 0..2000 {
     game.misbehave()
     expected = game.true_chart()
@@ -275,24 +275,24 @@ test "those games include parcels that haven't been taken, and ones whose giver 
 // Four nodes, whose ranges start at "", g, n and t, hold these numbers of rows. They hear no news,
 // so they start no moves. The first threshold is 4.
 fn cluster_with(counts: [Int; 4]) -> Cluster {
-  var rows = List<Row>()
+  var puts = List<Change>()
   for id, letter in ["a", "g", "n", "t"] {
     for _ in 0..counts[id] {
-      rows.push(Row { name: "{letter}{rows.size}", number: rows.size })
+      puts.push(Change { name: "{letter}{puts.size}", number: puts.size })
     }
   }
 
-  var cluster = Cluster(Layout.even(4), 4, rows)
+  var cluster = Cluster(Layout.even(4), 4, puts)
   _ = cluster.tick(:importer)
-  for row in rows {
-    for id in 0..4 { cluster.offer(id, row) }
+  for put in puts {
+    for id in 0..4 { cluster.offer(id, put) }
   }
 
   cluster
 }
 
-fn Cluster.offer(edit self, id: NodeId, row: Row) {
-  for reply in @deliver(Envelope { from: :importer, to: :node(id), message: :store(row) }) {
+fn Cluster.offer(edit self, id: NodeId, put: Change) {
+  for reply in @deliver(Envelope { from: :importer, to: :node(id), message: :store(put) }) {
     if reply.to is :importer { _ = @deliver(reply) }
   }
 }
@@ -310,9 +310,9 @@ fn Cluster.forge_recruit(edit self) {
   @forge(0, 3, :vacate(2))
 }
 
-fn parcel_of(low: Str, high: Text?, rows: [Row] = []) -> Step {
+fn parcel_of(low: Str, high: Text?, puts: [Change] = []) -> Step {
   var shard = Shard(Range { low, high })
-  for row in rows { shard.insert(row) }
+  for put in puts { shard.insert(put) }
   :parcel(Frozen.of(shard))
 }
 
@@ -334,8 +334,8 @@ test "the step that loses or adds a row fails" {
   if each(true, false) {
     expect cluster.forge(3, 2, parcel_of("t", none)) fails :row_lost
   } else {
-    rows = [Row { name: "t15", number: 15 }, Row { name: "zed", number: 0 }]
-    expect cluster.forge(3, 2, parcel_of("t", none, rows)) fails :row_invented
+    puts = [Change { name: "t15", number: 15 }, Change { name: "zed", number: 0 }]
+    expect cluster.forge(3, 2, parcel_of("t", none, puts)) fails :row_invented
   }
 }
 
@@ -355,7 +355,7 @@ test "the final audit sees a row that was changed on its way" {
   var cluster = cluster_with([9, 5, 1, 1])
   number = each(15, 16)
   cluster.forge_recruit()
-  cluster.forge(3, 2, parcel_of("t", none, [Row { name: "t15", number }]))
+  cluster.forge(3, 2, parcel_of("t", none, [Change { name: "t15", number }]))
   if number == 15 { cluster.audit() } else { expect cluster.audit() fails :row_invented }
 }
 

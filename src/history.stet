@@ -1,12 +1,11 @@
 // The work that the importer is given, and how it's read from a replay's file.
 import ./ranges { Range }
-import ./shard { Row }
+import ./shard { Change }
 import ./tsv
 
-// `rows` are the puts and deletes.
-pub data History { rows: List<Row> = [], scans: List<Scan> = [] }
+pub data History { changes: List<Change> = [], scans: List<Scan> = [] }
 
-// `after` is how many puts and deletes come before it. It has no range if no name could be in it.
+// `after` is how many changes come before it. It has no range if no name could be in it.
 pub data Scan { after: Size, range: Range? }
 
 pub table Mistake | message: LogLine {
@@ -35,16 +34,16 @@ fn History.add_line(edit self, line: tsv.Line) {
   // A field that's left out means the same as an empty one.
   (first, second) = (fields.get(1) else "", fields.get(2) else "")
   match fields[0] {
-    "put" if fields.size <= 3 => @add_row(first, second)
-    "delete" if fields.size <= 2 => @add_row(first, none)
+    "put" if fields.size <= 3 => @add_change(first, second)
+    "delete" if fields.size <= 2 => @add_change(first, none)
     "scan" if fields.size <= 3 =>
-      @scans.push(Scan { after: @rows.size, range: Range.between(first, second) })
+      @scans.push(Scan { after: @changes.size, range: Range.between(first, second) })
     "put" | "delete" | "scan" => fail Mistake.too_many_fields
     else => fail Mistake.unknown_command
   }
 }
 
-fn History.add_row(edit self, name: Str, value: Str?) {
+fn History.add_change(edit self, name: Str, value: Str?) {
   if name.is_empty() { fail Mistake.no_name }
-  @rows.push(Row { name, number: @rows.size, value })
+  @changes.push(Change { name, number: @changes.size, value })
 }

@@ -1,8 +1,8 @@
-fn put(name: Str, number: Int, value: Str) -> Row { Row { name, number, value } }
+fn put(name: Str, number: Int, value: Str) -> Change { Change { name, number, value } }
 
 test "puts and deletes are numbered in order, and each scan knows its place among them" {
   expect parse("scan\nput\tal\t1\ndelete\tal\nscan\ta\tb\nput\tbo\t2\n") == History {
-    rows: [put("al", 0, "1"), Row { name: "al", number: 1, value: none }, put("bo", 2, "2")],
+    changes: [put("al", 0, "1"), Change { name: "al", number: 1, value: none }, put("bo", 2, "2")],
     scans: [
       Scan { after: 0, range: Range { low: "", high: none } },
       Scan { after: 2, range: Range { low: "a", high: "b" } },
@@ -11,18 +11,18 @@ test "puts and deletes are numbered in order, and each scan knows its place amon
 }
 
 test "fields are kept exactly, and a value may be empty or left out" {
-  expect parse("put\t van Émile \t a\rb ").rows == [put(" van Émile ", 0, " a\rb ")]
-  expect parse(each("put\tal", "put\tal\t")).rows == [put("al", 0, "")]
+  expect parse("put\t van Émile \t a\rb ").changes == [put(" van Émile ", 0, " a\rb ")]
+  expect parse(each("put\tal", "put\tal\t")).changes == [put("al", 0, "")]
 }
 
 test "a line ends in LF, in CR LF or at the file's end, and empty ones are skipped" {
   expect parse(each("", "\n", "\r\n\n")) == History {}
-  expect parse("\nput\tal\t1\r\n\r\nput\tbo\t2\r\r\nput\tcy\t3\r").rows
+  expect parse("\nput\tal\t1\r\n\r\nput\tbo\t2\r\r\nput\tcy\t3\r").changes
     == [put("al", 0, "1"), put("bo", 1, "2\r"), put("cy", 2, "3\r")]
 }
 
 test "a byte order mark is skipped only at the start" {
-  expect parse("\u{feff}put\tal\n").rows == [put("al", 0, "")]
+  expect parse("\u{feff}put\tal\n").changes == [put("al", 0, "")]
   expect parse("\n\u{feff}put\tal\n") fails BadLine { number: 2, .. }
 }
 

@@ -1,7 +1,7 @@
 // The rows that one node has on its disk: those that it serves, and those on their way out.
 import ./policy { NodeId }
 import ./ranges { Range, Side }
-import ./shard { Row, Shard, Version, before_all_rows }
+import ./shard { Change, Shard, Version, before_all_changes }
 
 // Rows that have been given away. The giver no longer serves them, and never takes them back, but
 // it keeps them until the taker confirms that they're on its own disk.
@@ -42,7 +42,7 @@ pub spec fn Holdings.stored(self, name: Text) -> Version? {
 pub spec fn Holdings.last_delete(self, name: Text) -> Int {
   if @shard is some(kept) and kept.range.covers(name) { return kept.last_delete }
   if @parcel is some(given) and given.shard.range.covers(name) { return given.shard.last_delete }
-  before_all_rows
+  before_all_changes
 }
 
 // Only a put or a delete with a higher number than this can change what's stored for the name.
@@ -81,16 +81,16 @@ pub spec fn loses_nothing(before: Holdings, after: Holdings) -> Bool {
   }
 }
 
-// True if `after` is `before` with this one row put or deleted, or as it was if the row is too old.
-pub spec fn gains_row(before: Holdings, after: Holdings, row: Row) -> Bool {
-  is_new = row.number > before.latest(row.name)
-  before.serves(row.name) and every name: Text {
+// True if `after` is `before` with this one change made, or as it was if the change is too old.
+pub spec fn gains_change(before: Holdings, after: Holdings, change: Change) -> Bool {
+  is_new = change.number > before.latest(change.name)
+  before.serves(change.name) and every name: Text {
     after.covers(name) == before.covers(name)
       and after.stored(name)
-        == (if is_new and name == row.name { row.version() } else { before.stored(name) })
+        == (if is_new and name == change.name { change.version() } else { before.stored(name) })
       and after.last_delete(name)
-        == if is_new and row.value is none and before.serves(name) {
-          max(before.last_delete(name), row.number)
+        == if is_new and change.value is none and before.serves(name) {
+          max(before.last_delete(name), change.number)
         } else {
           before.last_delete(name)
         }
@@ -115,15 +115,15 @@ pub spec fn gains_shard(before: Holdings, after: Holdings, given: Shard) -> Bool
 }
 
 // Returns false for a put that a later delete has shut out.
-pub fn Holdings.insert(edit self, row: Row) -> ignorable Bool {
-  require @serves(row.name)
+pub fn Holdings.insert(edit self, change: Change) -> ignorable Bool {
+  require @serves(change.name)
 
   claim loses_nothing(old self, self)
-  claim gains_row(old self, self, row) and identical(@parcel, old @parcel)
-  claim result == (row.value is none or @stored(row.name) is not none)
+  claim gains_change(old self, self, change) and identical(@parcel, old @parcel)
+  claim result == (change.value is none or @stored(change.name) is not none)
 
   edit kept = @shard else panic("a node that serves a name has a shard")
-  kept.insert(row)
+  kept.insert(change)
 }
 
 // Moves the `count` rows at one end into a parcel.
@@ -166,7 +166,7 @@ pub fn Holdings.drop_parcel(edit self) {
 test "rows that are given away are kept, but not served, until the parcel is dropped" {
   var giver = Holdings(Range { low: "", high: "m" })
   var taker = Holdings(Range { low: "m", high: none })
-  for number, name in ["al", "bo", "cy"] { giver.insert(Row { name, number }) }
+  for number, name in ["al", "bo", "cy"] { giver.insert(Change { name, number }) }
   giver.give(1, :right, 2)
   expect giver.serves("al") and not giver.serves("bo") and giver.row_count() == 1
 

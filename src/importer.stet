@@ -1,12 +1,12 @@
-// The client that feeds rows to the nodes, and scans them, while they rebalance.
+// The client that feeds changes to the nodes, and scans them, while they rebalance.
 import ./board { Board }
 import ./history { Scan }
 import ./messages { Envelope, Message, Page }
 import ./policy { NodeId }
 import ./ranges { Range }
-import ./shard { Entry, Row }
+import ./shard { Entry, Change }
 
-// The most rows that wait for a confirmation at once.
+// The most changes that wait for a confirmation at once.
 const window = 64
 
 // What a scan gave, and the nodes that gave any of it.
@@ -16,9 +16,9 @@ pub data Listing { entries: List<Entry> = [], givers: Set<NodeId> = Set() }
 data Reading { rest: Range, listing: Listing = Listing {} }
 
 pub type Importer {
-  pub readonly rows: List<Row>,
-  pub readonly offered: Size = 0,      // The rows from this index on haven't been sent yet.
-  unconfirmed: Map<Int, Row> = Map(),  // By number, since several may have one name.
+  pub readonly changes: List<Change>,
+  pub readonly offered: Size = 0,         // The changes from this index on haven't been sent yet.
+  unconfirmed: Map<Int, Change> = Map(),  // By number, since several may have one name.
   pub readonly scans: List<Scan>,
   // They run one at a time, so this is also the next one's index.
   pub readonly scans_done: Size = 0,
@@ -30,31 +30,32 @@ pub type Importer {
 }
   // Nothing that a scan has yet to read is being changed, so any page that answers it is right.
   claim if @reading is some(reading) {
-    every _, row in @unconfirmed { not reading.rest.covers(row.name) }
+    every _, change in @unconfirmed { not reading.rest.covers(change.name) }
   }
 
-// The rows need different numbers, from 0. Unless they're all puts of different names, they have to
-// be in the order of those numbers.
-pub fn Importer.new(take rows: List<Row>, take scans: List<Scan> = []) -> Importer {
-  Importer { rows, scans }
+// The changes need different numbers, from 0. Unless they're all puts of different names, they have
+// to be in the order of those numbers.
+pub fn Importer.new(take changes: List<Change>, take scans: List<Scan> = []) -> Importer {
+  Importer { changes, scans }
 }
 
 pub fn Importer.confirmed_count(self) -> Int { @offered - @unconfirmed.size }
 
-pub fn Importer.line_count(self) -> Int { @rows.size + @scans.size }
+pub fn Importer.line_count(self) -> Int { @changes.size + @scans.size }
 
 pub fn Importer.lines_done(self) -> Int { @confirmed_count() + @scans_done }
 
 pub fn Importer.is_done(self) -> Bool { @lines_done() == @line_count() }
 
-// True if a node has said that the row at this index, or a later one of its name, is on its disk.
+// True if a node has said that the change at this index, or a later one of its name, is on its
+// disk.
 pub fn Importer.is_confirmed(self, index: Int) -> Bool {
-  index < @offered and not @unconfirmed.has(@rows[index].number)
+  index < @offered and not @unconfirmed.has(@changes[index].number)
 }
 
 // Repeats each unanswered request, since it may have been lost, or have met a busy or wrong node.
 pub fn Importer.tick(edit self) {
-  for row in @unconfirmed.values() { @send(row) }
+  for change in @unconfirmed.values() { @send(change) }
   @ask_for_page()
   @fill_window()
 }
@@ -82,26 +83,26 @@ fn Importer.fill_window(edit self) {
   loop {
     next_scan = @scans_done + if @reading is none { 0 } else { 1 }
     is_scan_next = @scans.get(next_scan)?.after == @offered
-    if not (if is_scan_next { @start_scan() } else { @offer_row() }) { return }
+    if not (if is_scan_next { @start_scan() } else { @offer_change() }) { return }
   }
 }
 
-// Returns false if there's no row left, or the next one has to wait.
-fn Importer.offer_row(edit self) -> Bool {
+// Returns false if there's no change left, or the next one has to wait.
+fn Importer.offer_change(edit self) -> Bool {
   if @unconfirmed.size >= window { return false }
-  row = @rows.get(@offered) else return false
-  if @reading is some(reading) and reading.rest.covers(row.name) { return false }
+  change = @changes.get(@offered) else return false
+  if @reading is some(reading) and reading.rest.covers(change.name) { return false }
   @offered += 1
-  @unconfirmed[row.number] = row
-  @send(row)
+  @unconfirmed[change.number] = change
+  @send(change)
   true
 }
 
-// Returns false if the scan has to wait for the one before, or for a row in its range.
+// Returns false if the scan has to wait for the one before, or for a change in its range.
 fn Importer.start_scan(edit self) -> Bool {
   if @reading is not none { return false }
   if @scans[@scans_done].range is some(range) {
-    if @unconfirmed.any((_, row) => range.covers(row.name)) { return false }
+    if @unconfirmed.any((_, change) => range.covers(change.name)) { return false }
     @reading = Reading { rest: range }
     @ask_for_page()
   } else {
@@ -142,13 +143,13 @@ fn Importer.finish_scan(edit self, take listing: Listing) {
 }
 
 // A delete waits for a tick after the earlier puts are in, since it would shut them out.
-fn Importer.send(edit self, row: Row) {
-  if row.value is none
-      and @unconfirmed.any((number, other) => number < row.number and other.value is not none) {
+fn Importer.send(edit self, change: Change) {
+  if change.value is none
+      and @unconfirmed.any((number, other) => number < change.number and other.value is not none) {
     return
   }
 
-  @send_to_owner(row.name, :store(row))
+  @send_to_owner(change.name, :store(change))
 }
 
 // A request whose owner isn't known waits for a later tick.

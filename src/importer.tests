@@ -11,12 +11,16 @@ fn Importer.destinations(edit self) -> Text {
 
 fn Importer.sent_numbers(edit self) -> List<Int> {
   @take_outbox()
-    .filter_map(envelope => if envelope.message is :store(row) { some(row.number) } else { none })
+    .filter_map(envelope => if envelope.message is :store(change) {
+      some(change.number)
+    } else {
+      none
+    })
     .sorted()
 }
 
-test "a row follows the news until it's confirmed" {
-  var importer = Importer([Row { name: "mo", number: 0 }])
+test "a change follows the news until it's confirmed" {
+  var importer = Importer([Change { name: "mo", number: 0 }])
   importer.tick()
   expect importer.destinations() == ""
   importer.receive(news(0, 0, "", none))
@@ -33,8 +37,8 @@ test "a row follows the news until it's confirmed" {
   expect importer.destinations() == "" and importer.is_confirmed(0) and importer.is_done()
 }
 
-test "each confirmation makes room for one more row, however often it's repeated" {
-  var importer = Importer(List.filled_by(100, number => Row { name: "{number}", number }))
+test "each confirmation makes room for one more change, however often it's repeated" {
+  var importer = Importer(List.filled_by(100, number => Change { name: "{number}", number }))
   importer.receive(news(0, 0, "", none))
   importer.tick()
   expect importer.take_outbox().size == 64
@@ -43,8 +47,8 @@ test "each confirmation makes room for one more row, however often it's repeated
   expect importer.take_outbox().size == 1 and importer.confirmed_count() == 1
 }
 
-test "a late confirmation isn't taken for that of a later row with the same name" {
-  var importer = Importer([Row { name: "mo", number: 0 }, Row { name: "mo", number: 1 }])
+test "a late confirmation isn't taken for that of a later change of the same name" {
+  var importer = Importer([Change { name: "mo", number: 0 }, Change { name: "mo", number: 1 }])
   importer.tick()
   for _ in 0..2 { importer.receive(:stored("mo", 0)) }
   expect importer.is_confirmed(0) and not importer.is_confirmed(1)
@@ -52,8 +56,11 @@ test "a late confirmation isn't taken for that of a later row with the same name
 
 test "a delete waits for the earlier puts, and later lines don't wait for it" {
   values: List<Text?> = ["put", none, none, "put"]
-  var importer =
-    Importer(List.filled_by(4, number => Row { name: "{number}", number, value: values[number] }))
+  var importer = Importer(List.filled_by(4, number => Change {
+    name: "{number}",
+    number,
+    value: values[number],
+  }))
 
   importer.receive(news(0, 0, "", none))
   importer.tick()
@@ -72,9 +79,9 @@ fn Importer.is_asking(edit self) -> Bool {
   @take_outbox().any(envelope => envelope.message is :scan(_, _))
 }
 
-test "a scan waits for earlier rows in its range, and later ones there wait for it" {
-  rows = List.filled_by(4, number => Row { name: ["al", "mo", "bo", "my"][number], number })
-  var importer = Importer(rows, [Scan { after: 2, range: Range { low: "m", high: "n" } }])
+test "a scan waits for earlier changes in its range, and later ones there wait for it" {
+  changes = List.filled_by(4, number => Change { name: ["al", "mo", "bo", "my"][number], number })
+  var importer = Importer(changes, [Scan { after: 2, range: Range { low: "m", high: "n" } }])
   importer.receive(news(0, 0, "", none))
   importer.tick()
   expect not importer.is_asking() and importer.offered == 2

@@ -1,7 +1,7 @@
 // Everything that's sent over the network. Any message may be lost, repeated or delivered late.
 import ./policy { Load, NodeId }
 import ./ranges { Range }
-import ./shard { Entry, Row, Shard }
+import ./shard { Entry, Change, Shard }
 
 pub type Address = node(NodeId) | importer
 
@@ -14,7 +14,7 @@ pub data Report { node: NodeId, version: Size, load: Load? }
 pub data Page { node: NodeId, range: Range, entries: List<Entry> }
 
 pub type Message =
-  | store(Row)  // Asks a node to store a row, or to delete one.
+  | store(Change)  // Asks a node to store a row, or to delete one.
   | stored(name: Text, number: Int)  // That, or something later, is on the node's disk.
   | scan(number: Size, Range)  // Asks for as much of the start of this range as the node serves.
   | page(number: Size, Frozen<Page>)

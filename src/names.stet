@@ -3,7 +3,7 @@ import random
 import ./network { Percent, happens }
 import ./node { NodeCount }
 import ./ranges { Range, chain_has_no_gap_or_overlap, has_no_gap_or_overlap }
-import ./shard { Row }
+import ./shard { Change }
 
 const alphabet_size = 26
 const name_size = 8
@@ -11,10 +11,10 @@ const name_size = 8
 pub type Letters = Text
   where not it.is_empty() and it.bytes.all(byte => 'a' <= byte <= 'z'), "needs letters from a to z"
 
-// Returns `count` rows with different names, numbered from 0. The `hot` letters take turns, so the
+// Returns `count` puts of different names, numbered from 0. The `hot` letters take turns, so the
 // crowded end moves. A name starts with the current one `skew` percent of the time, and otherwise
 // with any letter.
-pub fn make_rows(edit rng: random.Rng, count: Size, hot: Letters, skew: Percent) -> List<Row> {
+pub fn make_puts(edit rng: random.Rng, count: Size, hot: Letters, skew: Percent) -> List<Change> {
   var names = Set<Text>()
   while names.size < count {
     var name = ""
@@ -23,9 +23,9 @@ pub fn make_rows(edit rng: random.Rng, count: Size, hot: Letters, skew: Percent)
     names.add(name)
   }
 
-  var rows = List<Row>()
-  for name in names { rows.push(Row { name, number: rows.size }) }
-  rows
+  var puts = List<Change>()
+  for name in names { puts.push(Change { name, number: puts.size }) }
+  puts
 }
 
 // Divides the alphabet evenly, as someone would who hadn't seen the import.
@@ -72,9 +72,9 @@ test "the first ranges have no gap and no overlap" (more_nodes: u16) {
 
 test "names pile up under each hot letter in turn" {
   var rng = random.new(1)
-  expect make_rows(edit rng, 100, "q", 100).all(row => row.name.starts_with("q"))
-  rows = make_rows(edit rng, 1000, "ms", 80)
-  expect 375 < rows[..500].count(row => row.name.starts_with("m")) < 440
-  expect 375 < rows[500..].count(row => row.name.starts_with("s")) < 440
-  expect Set.of(rows.map(row => row.name)).size == 1000 and rows[999].number == 999
+  expect make_puts(edit rng, 100, "q", 100).all(put => put.name.starts_with("q"))
+  puts = make_puts(edit rng, 1000, "ms", 80)
+  expect 375 < puts[..500].count(put => put.name.starts_with("m")) < 440
+  expect 375 < puts[500..].count(put => put.name.starts_with("s")) < 440
+  expect Set.of(puts.map(put => put.name)).size == 1000 and puts[999].number == 999
 }

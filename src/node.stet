@@ -7,11 +7,11 @@
 part leading, helping, promises
 
 import ./board { Board }
-import ./holdings { Holdings, gains_row, gains_shard, has_same_contents, loses_nothing }
+import ./holdings { Holdings, gains_change, gains_shard, has_same_contents, loses_nothing }
 import ./messages { Address, Envelope, Message, Move, Page, Report, Step }
 import ./policy { Load, NodeId, Threshold }
 import ./ranges { Range, Side }
-import ./shard { Row, Shard }
+import ./shard { Change, Shard }
 
 pub type NodeCount = Int where it >= 1
 
@@ -139,10 +139,10 @@ pub fn Node.receive(edit self, from: Address, message: Message) {
     loses_nothing(old @holdings, @holdings)
   }
 
-  // It gains nothing but the row or the parcel that it was sent, and takes all of that or none.
+  // It gains nothing but the change or the parcel that it was sent, and takes all of that or none.
   claim (old self).is_receipt(from, message)
     or has_same_contents(old @holdings, @holdings)
-    or (message is :store(row) and gains_row(old @holdings, @holdings, row))
+    or (message is :store(change) and gains_change(old @holdings, @holdings, change))
     or (message is :move(_, :parcel(given)) and gains_shard(old @holdings, @holdings, given.value))
 
   // A parcel stays just as it was packed, for the same taker, until the receipt ends it.
@@ -152,12 +152,14 @@ pub fn Node.receive(edit self, from: Address, message: Message) {
     old @holdings.parcel is none or identical(@holdings.parcel, old @holdings.parcel)
   }
 
-  // A free node does put or delete a row that's in its range, unless that's too old.
-  claim if message is :store(row) and old @role is :free and (old @holdings).serves(row.name) {
-    gains_row(old @holdings, @holdings, row)
+  // A free node does make a change that's in its range, unless that's too old.
+  claim if message is :store(change)
+      and old @role is :free
+      and (old @holdings).serves(change.name) {
+    gains_change(old @holdings, @holdings, change)
   }
 
-  // It only confirms the row that it was sent, and a put only if it has a row of that name.
+  // It only confirms the change that it was sent, and a put only if it has a row of that name.
   claim @confirms_only(message, old @memory.outbox.size)
 
   // Free or busy, a node that serves the start of a scan answers it, for all of it that it serves.
@@ -264,7 +266,7 @@ pub fn Node.receive(edit self, from: Address, message: Message) {
   }
 
   match message {
-    :store(row) => @store(from, row)
+    :store(change) => @store(from, change)
     :scan(number, wanted) => @scan(from, number, wanted)
     :news(report) => @hear(report)
     :hello => @send(from, :news(@report()))
@@ -350,10 +352,10 @@ pub fn Node.load(self) -> Load? {
 
 fn Node.report(self) -> Report { Report { node: @id, version: @version, load: @load() } }
 
-fn Node.store(edit self, from: Address, row: Row) {
-  claim @confirms_only(:store(row), old @memory.outbox.size)
+fn Node.store(edit self, from: Address, change: Change) {
+  claim @confirms_only(:store(change), old @memory.outbox.size)
 
-  if not @holdings.serves(row.name) {
+  if not @holdings.serves(change.name) {
     @send(from, :news(@report()))
     return
   }
@@ -362,11 +364,11 @@ fn Node.store(edit self, from: Address, row: Row) {
   if @role is not :free { return }
 
   threshold = policy.crossed(@first_threshold, @holdings.row_count())
-  is_done = @holdings.insert(row)
+  is_done = @holdings.insert(change)
   @note_change()
 
   // The importer had its answer to a put that's shut out, before it sent the delete.
-  if is_done { @send(from, :stored(row.name, row.number)) }
+  if is_done { @send(from, :stored(change.name, change.number)) }
   if policy.crossed(@first_threshold, @holdings.row_count()) != threshold {
     @announce()
     @consider_move()

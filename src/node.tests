@@ -12,7 +12,7 @@ fn Bench.new(counts: [Int]) -> Bench {
     high: Text? = if id + 1 < counts.size { letter(id + 1) } else { none }
     var node = Node(id, counts.size, 8, Range { low, high })
     for number in 0..count {
-      node.holdings.insert(Row { name: "{letter(id)}{number.zero_pad(2)}", number })
+      node.holdings.insert(Change { name: "{letter(id)}{number.zero_pad(2)}", number })
     }
 
     bench.nodes.push(node)
@@ -75,7 +75,7 @@ fn Bench.finish(edit self, leader: NodeId) {
 
 // Offers a node a row, and returns true if it says that it has stored it.
 fn Bench.store(edit self, id: NodeId, name: Str) -> Bool {
-  @deliver(Envelope { from: :importer, to: :node(id), message: :store(Row { name, number: 0 }) })
+  @deliver(Envelope { from: :importer, to: :node(id), message: :store(Change { name, number: 0 }) })
   @mail.any(envelope => envelope.message is :stored(stored, _) and stored == name)
 }
 
@@ -286,8 +286,8 @@ test "a recruit tells the others as soon as it has given its range away" {
 }
 
 // Delivers a put or a delete from the importer, and returns true if the node confirms it.
-fn Bench.offer(edit self, id: NodeId, row: Row) -> Bool {
-  @deliver(Envelope { from: :importer, to: :node(id), message: :store(row) })
+fn Bench.offer(edit self, id: NodeId, change: Change) -> Bool {
+  @deliver(Envelope { from: :importer, to: :node(id), message: :store(change) })
   is_confirmed = @mail.any(envelope => envelope.message is :stored(_, _))
   @deliver_all()
   is_confirmed
@@ -297,7 +297,7 @@ test "a node that deletes leave light is slid into" {
   var bench = Bench([12, 5])
   bench.tick(0)
   expect bench.nodes[0].role is :free
-  expect bench.offer(1, Row { name: "b00", number: 20, value: none })
+  expect bench.offer(1, Change { name: "b00", number: 20, value: none })
   bench.tick(1)
   bench.deliver_all()
   bench.tick(0)
@@ -308,20 +308,20 @@ test "a node that deletes leave light is slid into" {
 test "late puts and deletes do no harm after their names have moved, and the nodes restarted" {
   var bench = Bench([9, 20, 9, 4, 5])
   history = [
-    Row { name: "d00", number: 20, value: none },
-    Row { name: "d01", number: 21, value: none },
-    Row { name: "d01", number: 22, value: "back" },
-    Row { name: "d02", number: 23, value: "new" },
+    Change { name: "d00", number: 20, value: none },
+    Change { name: "d01", number: 21, value: none },
+    Change { name: "d01", number: 22, value: "back" },
+    Change { name: "d02", number: 23, value: "new" },
   ]
 
-  for row in history { expect bench.offer(3, row) }
+  for change in history { expect bench.offer(3, change) }
   bench.tick(1)
   bench.finish(1)
   expect bench.layout() == "..b=9 b..b10=10 c..d=9 b10..c=10 d..=8"
   bench.restart(4)
 
-  expect not bench.offer(4, Row { name: "d00", number: 0 })
-  expect bench.offer(4, history[1]) and bench.offer(4, Row { name: "d02", number: 2 })
+  expect not bench.offer(4, Change { name: "d00", number: 0 })
+  expect bench.offer(4, history[1]) and bench.offer(4, Change { name: "d02", number: 2 })
   heir = bench.nodes[4].holdings.shard else panic("the heir has a range")
   expect ["d00", "d01", "d02"].map(name => heir.rows.get(name)?.value) == [none, "back", "new"]
 }

@@ -24,15 +24,15 @@ pub spec fn Node.may_send(self, envelope: Envelope) -> Bool {
   }
 }
 
-// True if each confirmation from `first` on is of the row in `request`, and isn't for a put whose
-// name has no row.
+// True if each confirmation from `first` on is of the change in `request`, and isn't for a put
+// whose name has no row.
 pub spec fn Node.confirms_only(self, request: Message, first: Int) -> Bool {
   every at in first..@memory.outbox.size {
     @memory.outbox[at].message is not :stored(name, number)
-      or (request is :store(row)
-        and row.name == name
-        and row.number == number
-        and (row.value is none or @holdings.stored(name) is not none))
+      or (request is :store(change)
+        and change.name == name
+        and change.number == number
+        and (change.value is none or @holdings.stored(name) is not none))
   }
 }
 

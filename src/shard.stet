@@ -3,19 +3,18 @@
 import sorted
 import ./ranges { Range, Side }
 
-// A line of the directory, as one put or delete leaves it. A deleted row has no value. Later rows
-// have higher numbers.
-pub data Row { name: Text, number: Int, value: Text? = "" }
+// A put, or a delete if it has no value. Later changes have higher numbers.
+pub data Change { name: Text, number: Int, value: Text? = "" }
 
 // What a shard keeps under a row's name.
 pub data Version { number: Int, value: Text }
 
-pub fn Row.version(self) -> Version? { @value.map(value => Version { number: @number, value }) }
+pub fn Change.version(self) -> Version? { @value.map(value => Version { number: @number, value }) }
 
 // A row as a scan gives it.
 pub data Entry { name: Text, value: Text }
 
-pub const before_all_rows = -1  // Numbers start at 0.
+pub const before_all_changes = -1  // Numbers start at 0.
 
 pub type Shard {
   pub readonly range: Range,
@@ -23,7 +22,7 @@ pub type Shard {
 
   // The highest number of any delete in this range, which is all that a delete leaves behind. A
   // marker for each name would pile up in light nodes, and have to be carried along in every move.
-  pub readonly last_delete: Int = before_all_rows,
+  pub readonly last_delete: Int = before_all_changes,
 }
   claim @rows.is_valid()
   // Every row is inside the range.
@@ -32,47 +31,48 @@ pub type Shard {
   }
 
 pub fn Shard.new(take range: Range) -> Shard {
-  claim result.range == range and result.rows.size == 0 and result.last_delete == before_all_rows
+  claim result.range == range and result.rows.size == 0 and result.last_delete == before_all_changes
 
   Shard { range, rows: sorted.SortedMap.new() }
 }
 
-// Only a row with a higher number than this can change what's under the name.
+// Only a change with a higher number than this can alter what's under the name.
 pub fn Shard.latest(self, name: Text) -> Int { @rows.get(name)?.number else @last_delete }
 
 // Stores or deletes a row, unless something later has happened, so a late copy changes nothing.
 // Returns false for a put that a later delete has shut out, which may have been of another name.
-pub fn Shard.insert(edit self, row: Row) -> ignorable Bool {
-  require @range.covers(row.name)
+pub fn Shard.insert(edit self, change: Change) -> ignorable Bool {
+  require @range.covers(change.name)
 
-  spec is_new = row.number > (old self).latest(row.name)
+  spec is_new = change.number > (old self).latest(change.name)
   claim @range == old @range
-  claim result == (row.value is none or @rows.has(row.name))
-  claim @rows.get(row.name) == if is_new { row.version() } else { (old @rows).get(row.name) }
+  claim result == (change.value is none or @rows.has(change.name))
+  claim @rows.get(change.name)
+    == if is_new { change.version() } else { (old @rows).get(change.name) }
   claim every name: Text {
-    if name != row.name { @rows.get(name) == (old @rows).get(name) }
+    if name != change.name { @rows.get(name) == (old @rows).get(name) }
   }
 
   claim @last_delete
-    == if is_new and row.value is none {
-      max(old @last_delete, row.number)
+    == if is_new and change.value is none {
+      max(old @last_delete, change.number)
     } else {
       old @last_delete
     }
 
   // Nearly every put is new, so it's quicker to undo the odd one than to search twice for each.
-  if row.number > @last_delete and row.version() is some(version) {
-    displaced = @rows.put(row.name, version)
-    if displaced is some(kept) and kept.number >= row.number { _ = @rows.put(row.name, kept) }
+  if change.number > @last_delete and change.version() is some(version) {
+    displaced = @rows.put(change.name, version)
+    if displaced is some(kept) and kept.number >= change.number { _ = @rows.put(change.name, kept) }
     return true
   }
 
-  if row.number <= @latest(row.name) { return row.value is none or @rows.has(row.name) }
-  if row.version() is some(version) {
-    _ = @rows.put(row.name, version)
+  if change.number <= @latest(change.name) { return change.value is none or @rows.has(change.name) }
+  if change.version() is some(version) {
+    _ = @rows.put(change.name, version)
   } else {
-    _ = @rows.remove(row.name)
-    @last_delete = max(@last_delete, row.number)
+    _ = @rows.remove(change.name)
+    @last_delete = max(@last_delete, change.number)
   }
 
   true

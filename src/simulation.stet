@@ -100,18 +100,18 @@ pub fn run(take settings: Settings, on_scan: fn([Entry]) fails io.Error) -> Outc
 fn make_up_history(settings: Settings) -> History {
   // The rows have a stream of their own, so that a seed imports the same names under any faults.
   var name_rng = random.stream(settings.seed, 0)
-  var rows = names.make_rows(edit name_rng, settings.rows, settings.hot, settings.skew)
-  if settings.is_sorted { rows.sort_with((a, b) => a.name < b.name) }
-  History { rows }
+  var changes = names.make_puts(edit name_rng, settings.rows, settings.hot, settings.skew)
+  if settings.is_sorted { changes.sort_with((a, b) => a.name < b.name) }
+  History { changes }
 }
 
 fn Simulation.new(take settings: Settings) -> Simulation {
   claim result.cluster.has_ranges((old settings).layout.ranges)
 
   work = settings.replay.take() else make_up_history(settings)
-  History { rows, scans } = take work
+  History { changes, scans } = take work
   var simulation = Simulation {
-    cluster: Cluster(settings.layout, settings.threshold, rows, scans),
+    cluster: Cluster(settings.layout, settings.threshold, changes, scans),
     network: Network(settings.faults, random.stream(settings.seed, 1)),
     rng: random.stream(settings.seed, 2),
     crash_chance: settings.crash,

@@ -3,7 +3,7 @@ import ./messages { Move }
 import ./model
 import ./summary
 import ./ranges { Range }
-import ./shard { Row }
+import ./shard { Change }
 
 fn stormy() -> Settings {
   Settings {
@@ -123,7 +123,7 @@ fn Simulation.take_mail(edit self) -> List<Envelope> {
 }
 
 fn store_al() -> Envelope {
-  Envelope { from: :importer, to: :node(0), message: :store(Row { name: "al", number: 0 }) }
+  Envelope { from: :importer, to: :node(0), message: :store(Change { name: "al", number: 0 }) }
 }
 
 fn hold() -> Envelope {
@@ -215,20 +215,22 @@ test "the last late messages reach even a node that was down as the run settled"
   expect simulation.cluster.audit() fails :row_invented
 }
 
-fn imported_rows(settings: Settings) -> List<Row> { Simulation(settings).cluster.importer.rows }
+fn imported_puts(settings: Settings) -> List<Change> {
+  Simulation(settings).cluster.importer.changes
+}
 
 test "a sorted import has the same rows, in alphabetical order" {
-  unsorted = imported_rows(stormy())
-  expect not unsorted.map(row => row.name).is_sorted()
-  expect imported_rows(Settings { ..stormy(), is_sorted: true })
-    == unsorted.sorted_by(row => row.name[..])
+  unsorted = imported_puts(stormy())
+  expect not unsorted.map(put => put.name).is_sorted()
+  expect imported_puts(Settings { ..stormy(), is_sorted: true })
+    == unsorted.sorted_by(put => put.name[..])
 }
 
 test "the names follow the seed, the letters and the skew, and not the faults" {
-  rows = imported_rows(stormy())
-  expect rows.size == 400 and 340 < rows.count(row => row.name.starts_with("s")) < 380
-  expect imported_rows(Settings { ..stormy(), faults: Faults {}, crash: 0 }) == rows
-  expect imported_rows(Settings { ..stormy(), seed: 2 }) != rows
+  puts = imported_puts(stormy())
+  expect puts.size == 400 and 340 < puts.count(put => put.name.starts_with("s")) < 380
+  expect imported_puts(Settings { ..stormy(), faults: Faults {}, crash: 0 }) == puts
+  expect imported_puts(Settings { ..stormy(), seed: 2 }) != puts
 }
 
 test "confirmed rows renew the patience" {
@@ -247,8 +249,8 @@ test "confirmed rows renew the patience" {
 test "packed parcels renew the patience too, after the last row is confirmed" {
   var simulation = Simulation(Settings { ..stormy(), rows: 0, faults: Faults {}, crash: 0 })
   for number in 0..400 {
-    row = Row { name: "a{number}", number }
-    simulation.deliver(Envelope { from: :importer, to: :node(0), message: :store(row) })
+    put = Change { name: "a{number}", number }
+    simulation.deliver(Envelope { from: :importer, to: :node(0), message: :store(put) })
   }
 
   expect simulation.run_until_settled(150ms, _ => {}) and simulation.timeline.now > 300ms

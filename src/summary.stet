@@ -86,11 +86,11 @@ fn most_rows(cluster: Cluster) -> Int {
 fn most_rows_without_moves(outcome: Outcome) -> Int {
   ranges = outcome.first_layout.ranges.sorted_by(range => range.low[..])
   var counts = List.filled(ranges.size, 0), seen = Set<Str>()
-  for row in reverse outcome.cluster.importer.rows {
+  for change in reverse outcome.cluster.importer.changes {
     // Made-up names never repeat, so they're spared the search.
-    is_last_of_name = not outcome.is_replay or seen.add(row.name)
-    if is_last_of_name and row.value is not none {
-      counts[ranges.partition_point(range => range.low <= row.name) - 1] += 1
+    is_last_of_name = not outcome.is_replay or seen.add(change.name)
+    if is_last_of_name and change.value is not none {
+      counts[ranges.partition_point(range => range.low <= change.name) - 1] += 1
     }
   }
 

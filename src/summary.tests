@@ -1,7 +1,7 @@
 import ./cluster { Tally }
 import ./layout { Layout }
 import ./messages { Envelope, Move }
-import ./shard { Row }
+import ./shard { Change }
 
 test "each kind of parcel has its own figure, and the total has them all" {
   moved = Moved {
@@ -17,11 +17,11 @@ test "each kind of parcel has its own figure, and the total has them all" {
 // confirmed all but two. Node 2 has packed its range for node 1, which hasn't got it yet.
 fn cluster_in_mid_move() -> Cluster {
   homes = [("al", 0), ("bo", 0), ("cy", 0), ("i", 1), ("sy", 2), ("ty", 2), ("di", 0)]
-  rows = List.filled_by(homes.size, number => Row { name: homes[number].0, number })
-  var cluster = Cluster(Layout.even(3), 8, rows)
+  puts = List.filled_by(homes.size, number => Change { name: homes[number].0, number })
+  var cluster = Cluster(Layout.even(3), 8, puts)
   _ = cluster.tick(:importer)
-  for index, row in rows[..6] {
-    store = Envelope { from: :importer, to: :node(homes[index].1), message: :store(row) }
+  for index, put in puts[..6] {
+    store = Envelope { from: :importer, to: :node(homes[index].1), message: :store(put) }
     for reply in cluster.deliver(store) {
       if index > 0 { _ = cluster.deliver(reply) }
     }

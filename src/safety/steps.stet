@@ -1,5 +1,5 @@
 // All that the proof of the whole cluster needs to know about one node's step.
-import ../holdings { Holdings, gains_row, gains_shard, has_same_contents }
+import ../holdings { Holdings, gains_change, gains_shard, has_same_contents }
 import ../messages { Address, Envelope, Message, Move }
 import ../node { Node, Phase, Stage }
 import ../policy
@@ -39,8 +39,8 @@ pub spec fn is_step(before: Node, after: Node, event: Event) -> Bool {
 spec fn is_free_step(before: Node, after: Node, event: Event) -> Bool {
   (after.role is :free | :helping(_, :waiting) or after.has_begun_move(before))
     and (identical(after.holdings, before.holdings)
-      or (event is :arrival(_, :store(row))
-        and gains_row(before.holdings, after.holdings, row)
+      or (event is :arrival(_, :store(change))
+        and gains_change(before.holdings, after.holdings, change)
         and after.holdings.shard is not none
         and identical(after.holdings.parcel, before.holdings.parcel)))
 }

@@ -1,6 +1,7 @@
 // Proves the spec's rules for a whole cluster. The command doesn't use this module, which drives
 // the same nodes as Cluster does. Here any message that was ever sent may arrive at any time, any
-// number of times or never, any row may be offered to any node, and any node may tick or restart.
+// number of times or never, any change may be offered to any node, and any node may tick or
+// restart.
 import ../holdings { has_same_contents }
 import ../messages { Envelope }
 import ../node { Node }
@@ -49,8 +50,8 @@ pub fn World.step(edit self, id: NodeId, event: Event) {
 
   // A copy of a put or a delete that has been confirmed changes nothing, at any node and however
   // late, and nor does an earlier one of that name.
-  claim if event is :arrival(_, :store(row)) and any envelope in old @sent {
-    envelope.message is :stored(name, number) and name == row.name and number >= row.number
+  claim if event is :arrival(_, :store(change)) and any envelope in old @sent {
+    envelope.message is :stored(name, number) and name == change.name and number >= change.number
   } {
     has_same_contents(old @nodes[id].holdings, @nodes[id].holdings)
   }

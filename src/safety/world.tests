@@ -1,5 +1,5 @@
 // The claims would also hold of a world in which nothing could happen, so this runs one.
-import ../shard { Row }
+import ../shard { Change }
 
 // Delivers each message from `first` on, and each one that those lead to.
 fn World.deliver_from(edit self, first: Int) {
@@ -23,8 +23,8 @@ test "a world slides and recruits, and survives a replay of all that was sent" {
   world.deliver_from(0)
   for number in 0..16 {
     first = world.sent.size
-    row = Row { name: "a{99 - number}", number }
-    for id in 0..4 { world.step(id, :arrival(:importer, :store(row))) }
+    change = Change { name: "a{99 - number}", number }
+    for id in 0..4 { world.step(id, :arrival(:importer, :store(change))) }
     world.deliver_from(first)
   }
 
