@@ -4,7 +4,7 @@ import ./ranges { Range }
 // An empty `high` stands for the end of the alphabet.
 fn node_with(low: Str, high: Str, changes: [Change] = []) -> Node {
   var node = Node(0, 1, 8, Range { low, high: if high.is_empty() { none } else { high } })
-  for change in changes { node.receive(:importer, :store(change)) }
+  for change in changes { node.receive(:importer, :apply(change)) }
   node
 }
 
@@ -37,7 +37,7 @@ test "a wrong number of rows is noticed" {
 test "a row that's lost, doubled, changed or made up is noticed" {
   var importer = Importer([put("al"), put("bo", 1)])
   importer.tick()
-  importer.receive(:stored("al", 0))
+  importer.receive(:applied("al", 0))
   good = node_with("", "", [put("al")])
   check_rows([good], importer)
   expect check_rows([node_with("", "", [put("bo", 1)])], importer) fails :row_lost
@@ -61,7 +61,7 @@ test "every confirmed row is looked for, and a row that hasn't been sent mustn't
   changes = List.filled_by(70, number => put("n{number}", number))
   var importer = Importer(changes)
   importer.tick()
-  for sent in changes[..3] { importer.receive(:stored(sent.name, sent.number)) }
+  for sent in changes[..3] { importer.receive(:applied(sent.name, sent.number)) }
   check_rows([node_with("", "", changes[..67])], importer)
   expect check_rows([node_with("", "", changes[..68])], importer) fails :row_invented
 
@@ -74,7 +74,7 @@ test "a name is as its last confirmed change left it, or a later one that was se
   changes = List.filled_by(3, number => Change { name: "al", number, value: "v{number}" })
   var importer = Importer(changes)
   importer.tick()
-  importer.receive(:stored("al", 1))
+  importer.receive(:applied("al", 1))
   check_rows([node_with("", "", [changes[each(1, 2)]])], importer)
   expect check_rows([node_with("", "", [changes[0]])], importer) fails :row_invented
   changed = Change { ..changes[1], value: "v0" }
@@ -86,10 +86,10 @@ test "a row may only be missing after a delete, and has to be once that's confir
   (with_row, without) = ([node_with("", "", changes[..1])], [node_with("", "")])
   var importer = Importer(changes)
   importer.tick()
-  importer.receive(:stored("al", 0))
+  importer.receive(:applied("al", 0))
   check_rows(with_row, importer)
   check_rows(without, importer)
-  importer.receive(:stored("al", 1))
+  importer.receive(:applied("al", 1))
   check_rows(without, importer)
   expect check_rows(with_row, importer) fails :row_invented
 }

@@ -77,7 +77,7 @@ pub fn Cluster.deliver(edit self, envelope: Envelope) -> List<Envelope> {
   before = glance_at(@nodes[id])
   @nodes[id].receive(envelope.from, envelope.message)
   after = glance_at(@nodes[id])
-  if envelope.message is :store(_) {
+  if envelope.message is :apply(_) {
     @stored_rows += @nodes[id].holdings.row_count() - (before.load?.rows else 0)
   } else if after != before {
     audit.check_ranges(@nodes, @stored_rows)

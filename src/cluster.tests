@@ -23,7 +23,7 @@ fn Adversary.post(edit self, take sent: List<Envelope>) {
   @past_steps.append(sent.filter(envelope => envelope.message is :move(_, _)))
   @past_lines.append(
     sent.filter(
-      envelope => envelope.message is :store(_) | :stored(_, _) | :scan(_, _) | :page(_, _)
+      envelope => envelope.message is :apply(_) | :applied(_, _) | :scan(_, _) | :page(_, _)
     )
   )
 
@@ -292,7 +292,7 @@ fn cluster_with(counts: [Int; 4]) -> Cluster {
 }
 
 fn Cluster.offer(edit self, id: NodeId, put: Change) {
-  for reply in @deliver(Envelope { from: :importer, to: :node(id), message: :store(put) }) {
+  for reply in @deliver(Envelope { from: :importer, to: :node(id), message: :apply(put) }) {
     if reply.to is :importer { _ = @deliver(reply) }
   }
 }
@@ -312,7 +312,7 @@ fn Cluster.forge_recruit(edit self) {
 
 fn parcel_of(low: Str, high: Text?, puts: [Change] = []) -> Step {
   var shard = Shard(Range { low, high })
-  for put in puts { shard.insert(put) }
+  for put in puts { shard.apply(put) }
   :parcel(Frozen.of(shard))
 }
 

@@ -115,7 +115,7 @@ pub spec fn gains_shard(before: Holdings, after: Holdings, given: Shard) -> Bool
 }
 
 // Returns false for a put that a later delete has shut out.
-pub fn Holdings.insert(edit self, change: Change) -> ignorable Bool {
+pub fn Holdings.apply(edit self, change: Change) -> ignorable Bool {
   require @serves(change.name)
 
   claim loses_nothing(old self, self)
@@ -123,7 +123,7 @@ pub fn Holdings.insert(edit self, change: Change) -> ignorable Bool {
   claim result == (change.value is none or @stored(change.name) is not none)
 
   edit kept = @shard else panic("a node that serves a name has a shard")
-  kept.insert(change)
+  kept.apply(change)
 }
 
 // Moves the `count` rows at one end into a parcel.
@@ -166,7 +166,7 @@ pub fn Holdings.drop_parcel(edit self) {
 test "rows that are given away are kept, but not served, until the parcel is dropped" {
   var giver = Holdings(Range { low: "", high: "m" })
   var taker = Holdings(Range { low: "m", high: none })
-  for number, name in ["al", "bo", "cy"] { giver.insert(Change { name, number }) }
+  for number, name in ["al", "bo", "cy"] { giver.apply(Change { name, number }) }
   giver.give(1, :right, 2)
   expect giver.serves("al") and not giver.serves("bo") and giver.row_count() == 1
 

@@ -62,13 +62,13 @@ pub fn Importer.tick(edit self) {
 
 pub fn Importer.receive(edit self, message: Message) {
   match message {
-    :stored(_, number) => {
+    :applied(_, number) => {
       _ = @unconfirmed.swap_remove(number)
       @fill_window()
     }
     :news(report) => @board.post(report)
     :page(number, page) => @read(number, page.value)
-    :store(_) | :scan(_, _) | :hello | :move(_, _) => panic("that message is only sent to nodes")
+    :apply(_) | :scan(_, _) | :hello | :move(_, _) => panic("that message is only sent to nodes")
   }
 }
 
@@ -149,7 +149,7 @@ fn Importer.send(edit self, change: Change) {
     return
   }
 
-  @send_to_owner(change.name, :store(change))
+  @send_to_owner(change.name, :apply(change))
 }
 
 // A request whose owner isn't known waits for a later tick.

@@ -10,13 +10,11 @@ fn Importer.destinations(edit self) -> Text {
 }
 
 fn Importer.sent_numbers(edit self) -> List<Int> {
-  @take_outbox()
-    .filter_map(envelope => if envelope.message is :store(change) {
-      some(change.number)
-    } else {
-      none
-    })
-    .sorted()
+  numbers = @take_outbox().filter_map(envelope => {
+    if envelope.message is :apply(change) { some(change.number) } else { none }
+  })
+
+  numbers.sorted()
 }
 
 test "a change follows the news until it's confirmed" {
@@ -32,7 +30,7 @@ test "a change follows the news until it's confirmed" {
   importer.tick()
   expect importer.destinations() == "node(1)" and not importer.is_confirmed(0)
 
-  importer.receive(:stored("mo", 0))
+  importer.receive(:applied("mo", 0))
   importer.tick()
   expect importer.destinations() == "" and importer.is_confirmed(0) and importer.is_done()
 }
@@ -42,15 +40,15 @@ test "each confirmation makes room for one more change, however often it's repea
   importer.receive(news(0, 0, "", none))
   importer.tick()
   expect importer.take_outbox().size == 64
-  importer.receive(:stored("7", 7))
-  importer.receive(:stored("7", 7))
+  importer.receive(:applied("7", 7))
+  importer.receive(:applied("7", 7))
   expect importer.take_outbox().size == 1 and importer.confirmed_count() == 1
 }
 
 test "a late confirmation isn't taken for that of a later change of the same name" {
   var importer = Importer([Change { name: "mo", number: 0 }, Change { name: "mo", number: 1 }])
   importer.tick()
-  for _ in 0..2 { importer.receive(:stored("mo", 0)) }
+  for _ in 0..2 { importer.receive(:applied("mo", 0)) }
   expect importer.is_confirmed(0) and not importer.is_confirmed(1)
 }
 
@@ -65,7 +63,7 @@ test "a delete waits for the earlier puts, and later lines don't wait for it" {
   importer.receive(news(0, 0, "", none))
   importer.tick()
   expect importer.sent_numbers() == [0, 3]
-  importer.receive(:stored("0", 0))
+  importer.receive(:applied("0", 0))
   importer.tick()
   expect importer.sent_numbers() == [1, 2, 3]
 }
@@ -85,7 +83,7 @@ test "a scan waits for earlier changes in its range, and later ones there wait f
   importer.receive(news(0, 0, "", none))
   importer.tick()
   expect not importer.is_asking() and importer.offered == 2
-  importer.receive(:stored("mo", 1))
+  importer.receive(:applied("mo", 1))
   expect importer.is_asking() and importer.offered == 3
   importer.tick()
   expect importer.is_asking() and importer.offered == 3

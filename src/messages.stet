@@ -14,8 +14,8 @@ pub data Report { node: NodeId, version: Size, load: Load? }
 pub data Page { node: NodeId, range: Range, entries: List<Entry> }
 
 pub type Message =
-  | store(Change)  // Asks a node to store a row, or to delete one.
-  | stored(name: Text, number: Int)  // That, or something later, is on the node's disk.
+  | apply(Change)  // Asks a node to put a row, or to delete one.
+  | applied(name: Text, number: Int)  // That change, or a later one, is on the node's disk.
   | scan(number: Size, Range)  // Asks for as much of the start of this range as the node serves.
   | page(number: Size, Frozen<Page>)
   | news(Report)

@@ -46,9 +46,9 @@ pub type Node {
     @keeps_outbox_of(old self) and @is_truthful_from(old @memory.outbox.size)
   }
   // Nothing but a put or a delete is answered with a confirmation.
-  claim every method except [receive, store, restart, take_outbox, send_to_peers, tell, send] {
+  claim every method except [receive, apply, restart, take_outbox, send_to_peers, tell, send] {
     every at in (old @memory.outbox.size)..@memory.outbox.size {
-      @memory.outbox[at].message is not :stored(_, _)
+      @memory.outbox[at].message is not :applied(_, _)
     }
   }
   // A new load has a higher version, so nobody mistakes its news for old news.
@@ -142,7 +142,7 @@ pub fn Node.receive(edit self, from: Address, message: Message) {
   // It gains nothing but the change or the parcel that it was sent, and takes all of that or none.
   claim (old self).is_receipt(from, message)
     or has_same_contents(old @holdings, @holdings)
-    or (message is :store(change) and gains_change(old @holdings, @holdings, change))
+    or (message is :apply(change) and gains_change(old @holdings, @holdings, change))
     or (message is :move(_, :parcel(given)) and gains_shard(old @holdings, @holdings, given.value))
 
   // A parcel stays just as it was packed, for the same taker, until the receipt ends it.
@@ -153,7 +153,7 @@ pub fn Node.receive(edit self, from: Address, message: Message) {
   }
 
   // A free node does make a change that's in its range, unless that's too old.
-  claim if message is :store(change)
+  claim if message is :apply(change)
       and old @role is :free
       and (old @holdings).serves(change.name) {
     gains_change(old @holdings, @holdings, change)
@@ -266,7 +266,7 @@ pub fn Node.receive(edit self, from: Address, message: Message) {
   }
 
   match message {
-    :store(change) => @store(from, change)
+    :apply(change) => @apply(from, change)
     :scan(number, wanted) => @scan(from, number, wanted)
     :news(report) => @hear(report)
     :hello => @send(from, :news(@report()))
@@ -274,7 +274,7 @@ pub fn Node.receive(edit self, from: Address, message: Message) {
       :node(peer) = from else panic("only nodes take part in moves")
       @take_step(peer, move, step)
     }
-    :stored(_, _) | :page(_, _) => panic("that message is only sent to the importer")
+    :applied(_, _) | :page(_, _) => panic("that message is only sent to the importer")
   }
 }
 
@@ -352,8 +352,8 @@ pub fn Node.load(self) -> Load? {
 
 fn Node.report(self) -> Report { Report { node: @id, version: @version, load: @load() } }
 
-fn Node.store(edit self, from: Address, change: Change) {
-  claim @confirms_only(:store(change), old @memory.outbox.size)
+fn Node.apply(edit self, from: Address, change: Change) {
+  claim @confirms_only(:apply(change), old @memory.outbox.size)
 
   if not @holdings.serves(change.name) {
     @send(from, :news(@report()))
@@ -364,11 +364,11 @@ fn Node.store(edit self, from: Address, change: Change) {
   if @role is not :free { return }
 
   threshold = policy.crossed(@first_threshold, @holdings.row_count())
-  is_done = @holdings.insert(change)
+  is_done = @holdings.apply(change)
   @note_change()
 
   // The importer had its answer to a put that's shut out, before it sent the delete.
-  if is_done { @send(from, :stored(change.name, change.number)) }
+  if is_done { @send(from, :applied(change.name, change.number)) }
   if policy.crossed(@first_threshold, @holdings.row_count()) != threshold {
     @announce()
     @consider_move()

@@ -12,7 +12,7 @@ fn Bench.new(counts: [Int]) -> Bench {
     high: Text? = if id + 1 < counts.size { letter(id + 1) } else { none }
     var node = Node(id, counts.size, 8, Range { low, high })
     for number in 0..count {
-      node.holdings.insert(Change { name: "{letter(id)}{number.zero_pad(2)}", number })
+      node.holdings.apply(Change { name: "{letter(id)}{number.zero_pad(2)}", number })
     }
 
     bench.nodes.push(node)
@@ -74,9 +74,9 @@ fn Bench.finish(edit self, leader: NodeId) {
 }
 
 // Offers a node a row, and returns true if it says that it has stored it.
-fn Bench.store(edit self, id: NodeId, name: Str) -> Bool {
-  @deliver(Envelope { from: :importer, to: :node(id), message: :store(Change { name, number: 0 }) })
-  @mail.any(envelope => envelope.message is :stored(stored, _) and stored == name)
+fn Bench.put(edit self, id: NodeId, name: Str) -> Bool {
+  @deliver(Envelope { from: :importer, to: :node(id), message: :apply(Change { name, number: 0 }) })
+  @mail.any(envelope => envelope.message is :applied(confirmed, _) and confirmed == name)
 }
 
 // Each node's range and row count, in the order of their ids.
@@ -92,24 +92,24 @@ fn Node.heard_rows(self, peer: NodeId) -> Size? {
 
 test "a node stores a row once, and only if the name is in its range" {
   var bench = Bench([0, 0])
-  expect not bench.store(0, "bo")
-  expect bench.store(1, "bo") and bench.store(1, "bo")
+  expect not bench.put(0, "bo")
+  expect bench.put(1, "bo") and bench.put(1, "bo")
   expect bench.layout() == "..b=0 b..=1"
 }
 
 test "a node that crosses a threshold tells the others" {
   var bench = Bench([8, 7, 8])
-  expect bench.store(1, "bo")
+  expect bench.put(1, "bo")
   bench.deliver_all()
   expect bench.nodes[0].heard_rows(1) == 7
-  expect bench.store(1, "by")
+  expect bench.put(1, "by")
   bench.deliver_all()
   expect bench.nodes[each(0, 2)].heard_rows(1) == 9
 }
 
 test "ticks make up for a lost announcement" {
   var bench = Bench([8, 8, 8, 8])
-  expect bench.store(0, "al")
+  expect bench.put(0, "al")
   bench.mail.clear()
   for _ in 0..4 { bench.tick(0) }
   bench.deliver_all()
@@ -126,7 +126,7 @@ test "a crash keeps the rows, and the node asks for the news that it forgot" {
 
 test "the row that crosses a threshold starts a slide" {
   var bench = Bench([5, 8, 1])
-  expect bench.store(1, "bo")
+  expect bench.put(1, "bo")
   bench.deliver_all()
   expect bench.layout() == "..b=5 b..b05=5 b05..=5"
   expect bench.nodes.all(node => node.role is :free)
@@ -136,15 +136,15 @@ test "a held node turns rows away until it's released" {
   var bench = Bench([12, 0])
   bench.tick(0)
   held = bench.intercept(step => step is :held(_))
-  expect not bench.store(0, "al") and not bench.store(1, "bo")
+  expect not bench.put(0, "al") and not bench.put(1, "bo")
   bench.deliver(held)
   bench.deliver_all()
-  expect bench.store(1, "bo")
+  expect bench.put(1, "bo")
 }
 
 test "a neighbor that turns out to be full is let go" {
   var bench = Bench([12, 4])
-  expect bench.store(1, "bo")
+  expect bench.put(1, "bo")
   bench.tick(0)
   bench.finish(0)
   expect bench.layout() == "..b=12 b..=5" and bench.nodes[0].moves_led == 1
@@ -217,7 +217,7 @@ test "a recruiting move becomes a slide if a neighbor is lighter than the board 
 
 test "a recruit that has filled up since its news stays where it is" {
   var bench = Bench([20, 9, 4])
-  expect bench.store(2, "cy")
+  expect bench.put(2, "cy")
   bench.tick(0)
   bench.finish(0)
   expect bench.layout() == "..b=20 b..c=9 c..=5" and bench.nodes[0].moves_led == 1
@@ -265,7 +265,7 @@ test "a leader that finishes its move goes straight to the most crowded of those
 
 test "a leader learns from the answers, and doesn't try the same stale move again" {
   var bench = Bench([12, 4])
-  expect bench.store(1, "bo")
+  expect bench.put(1, "bo")
   bench.tick(0)
   bench.deliver_all()
   bench.tick(0)
@@ -274,7 +274,7 @@ test "a leader learns from the answers, and doesn't try the same stale move agai
 
 test "a node that's offered a row outside its range says what its range is" {
   var bench = Bench([0, 0])
-  expect not bench.store(0, "bo")
+  expect not bench.put(0, "bo")
   expect bench.mail.any(envelope => envelope.to is :importer and envelope.message is :news(_))
 }
 
@@ -287,8 +287,8 @@ test "a recruit tells the others as soon as it has given its range away" {
 
 // Delivers a put or a delete from the importer, and returns true if the node confirms it.
 fn Bench.offer(edit self, id: NodeId, change: Change) -> Bool {
-  @deliver(Envelope { from: :importer, to: :node(id), message: :store(change) })
-  is_confirmed = @mail.any(envelope => envelope.message is :stored(_, _))
+  @deliver(Envelope { from: :importer, to: :node(id), message: :apply(change) })
+  is_confirmed = @mail.any(envelope => envelope.message is :applied(_, _))
   @deliver_all()
   is_confirmed
 }

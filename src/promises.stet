@@ -15,8 +15,8 @@ spec fn Node.is_truthful_from(self, first: Int) -> Bool {
 
 pub spec fn Node.may_send(self, envelope: Envelope) -> Bool {
   envelope.from == :node(@id) and match envelope.message {
-    :store(_) | :scan(_, _) => false
-    :stored(name, number) => @holdings.serves(name) and @holdings.latest(name) >= number
+    :apply(_) | :scan(_, _) => false
+    :applied(name, number) => @holdings.serves(name) and @holdings.latest(name) >= number
     :page(_, page) => page.node == @id and @serves_page(page.value)
     :news(report) => @is_described_by(report)
     :hello => true
@@ -28,8 +28,8 @@ pub spec fn Node.may_send(self, envelope: Envelope) -> Bool {
 // whose name has no row.
 pub spec fn Node.confirms_only(self, request: Message, first: Int) -> Bool {
   every at in first..@memory.outbox.size {
-    @memory.outbox[at].message is not :stored(name, number)
-      or (request is :store(change)
+    @memory.outbox[at].message is not :applied(name, number)
+      or (request is :apply(change)
         and change.name == name
         and change.number == number
         and (change.value is none or @holdings.stored(name) is not none))

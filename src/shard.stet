@@ -39,9 +39,9 @@ pub fn Shard.new(take range: Range) -> Shard {
 // Only a change with a higher number than this can alter what's under the name.
 pub fn Shard.latest(self, name: Text) -> Int { @rows.get(name)?.number else @last_delete }
 
-// Stores or deletes a row, unless something later has happened, so a late copy changes nothing.
+// Puts or deletes a row, unless something later has happened, so a late copy changes nothing.
 // Returns false for a put that a later delete has shut out, which may have been of another name.
-pub fn Shard.insert(edit self, change: Change) -> ignorable Bool {
+pub fn Shard.apply(edit self, change: Change) -> ignorable Bool {
   require @range.covers(change.name)
 
   spec is_new = change.number > (old self).latest(change.name)

@@ -1,6 +1,6 @@
 fn shard_of(names: [Str]) -> Shard {
   var shard = Shard(Range { low: "", high: none })
-  for number, name in names { shard.insert(Change { name, number }) }
+  for number, name in names { shard.apply(Change { name, number }) }
   shard
 }
 
@@ -9,7 +9,7 @@ test "a name is stored once, and keeps its latest row, whichever comes first" {
   expect shard.rows.keys() == ["al", "bo"]
   expect shard.rows.values().map(kept => kept.number) == [1, 2]
   for number in each([4, 5], [5, 4]) {
-    shard.insert(Change { name: "bo", number, value: "v{number}" })
+    shard.apply(Change { name: "bo", number, value: "v{number}" })
   }
 
   expect shard.rows.get("bo") == Version { number: 5, value: "v5" } and shard.rows.size == 2
@@ -43,11 +43,11 @@ fn deleted(name: Str, number: Int) -> Change { Change { name, number, value: non
 
 test "a delete removes only an earlier row, and only a later put brings the name back" {
   var shard = shard_of(["al", "bo", "cy"])
-  shard.insert(deleted("bo", 3))
-  shard.insert(Change { name: "bo", number: 1 })
+  shard.apply(deleted("bo", 3))
+  shard.apply(Change { name: "bo", number: 1 })
   expect shard.rows.keys() == ["al", "cy"]
-  shard.insert(Change { name: "bo", number: 4 })
-  shard.insert(deleted("bo", 3))
+  shard.apply(Change { name: "bo", number: 4 })
+  shard.apply(deleted("bo", 3))
   expect shard.rows.keys() == ["al", "bo", "cy"]
 }
 
@@ -55,9 +55,9 @@ test "a deleted name stays deleted in whichever shard it moves to" {
   var giver = shard_of(["al", "bo", "cy", "di", "ed"])
   side: Side = each(:left, :right)
   var taker = giver.cut(side, 1)
-  giver.insert(deleted("cy", 5))
+  giver.apply(deleted("cy", 5))
   taker.join(giver.cut(side, 1))
   edit home = if side is :left { taker } else { giver }
-  home.insert(Change { name: "cy", number: 2 })
+  home.apply(Change { name: "cy", number: 2 })
   expect not home.rows.has("cy")
 }

@@ -122,8 +122,8 @@ fn Simulation.take_mail(edit self) -> List<Envelope> {
   mail
 }
 
-fn store_al() -> Envelope {
-  Envelope { from: :importer, to: :node(0), message: :store(Change { name: "al", number: 0 }) }
+fn put_al() -> Envelope {
+  Envelope { from: :importer, to: :node(0), message: :apply(Change { name: "al", number: 0 }) }
 }
 
 fn hold() -> Envelope {
@@ -135,7 +135,7 @@ test "a node that's down takes no message and no tick" {
   is_down = each(false, true)
   var simulation = at_rest(0)
   simulation.down.add(if is_down { 0 } else { 1 })
-  simulation.deliver(store_al())
+  simulation.deliver(put_al())
   simulation.deliver(hold())
   node = simulation.cluster.nodes[0]
   expect node.holdings.serves("al") and (node.holdings.row_count() == 0) == is_down
@@ -208,7 +208,7 @@ test "a node comes back from a crash by restarting, and asks the others for news
 test "the last late messages reach even a node that was down as the run settled" {
   var simulation = Simulation(Settings { ..stormy(), rows: 0, crash: 100 })
   simulation.down.add(0)
-  simulation.timeline.schedule(2s, :arrival(store_al()))
+  simulation.timeline.schedule(2s, :arrival(put_al()))
   simulation.deliver_stragglers()
 
   // Nobody imported that row, so the audit shows that it arrived.
@@ -250,7 +250,7 @@ test "packed parcels renew the patience too, after the last row is confirmed" {
   var simulation = Simulation(Settings { ..stormy(), rows: 0, faults: Faults {}, crash: 0 })
   for number in 0..400 {
     put = Change { name: "a{number}", number }
-    simulation.deliver(Envelope { from: :importer, to: :node(0), message: :store(put) })
+    simulation.deliver(Envelope { from: :importer, to: :node(0), message: :apply(put) })
   }
 
   expect simulation.run_until_settled(150ms, _ => {}) and simulation.timeline.now > 300ms

@@ -21,8 +21,8 @@ fn cluster_in_mid_move() -> Cluster {
   var cluster = Cluster(Layout.even(3), 8, puts)
   _ = cluster.tick(:importer)
   for index, put in puts[..6] {
-    store = Envelope { from: :importer, to: :node(homes[index].1), message: :store(put) }
-    for reply in cluster.deliver(store) {
+    request = Envelope { from: :importer, to: :node(homes[index].1), message: :apply(put) }
+    for reply in cluster.deliver(request) {
       if index > 0 { _ = cluster.deliver(reply) }
     }
   }

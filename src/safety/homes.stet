@@ -44,7 +44,7 @@ pub spec fn keeps_row(before: [Node], after: [Node], event: Event, name: Text) -
       not is_home(before, from, name)
         or not is_home(after, to, name)
         or (now.stored(name) == was.stored(name) and now.latest(name) >= was.latest(name))
-        or (event is :arrival(_, :store(change))
+        or (event is :arrival(_, :apply(change))
           and change.name == name
           and was.latest(name) < change.number <= now.latest(name)
           and now.stored(name) == change.version())

@@ -39,7 +39,7 @@ pub spec fn is_step(before: Node, after: Node, event: Event) -> Bool {
 spec fn is_free_step(before: Node, after: Node, event: Event) -> Bool {
   (after.role is :free | :helping(_, :waiting) or after.has_begun_move(before))
     and (identical(after.holdings, before.holdings)
-      or (event is :arrival(_, :store(change))
+      or (event is :arrival(_, :apply(change))
         and gains_change(before.holdings, after.holdings, change)
         and after.holdings.shard is not none
         and identical(after.holdings.parcel, before.holdings.parcel)))

@@ -22,7 +22,7 @@ pub type World { pub readonly nodes: List<Node>, pub readonly sent: List<Envelop
   }
   // Once a put or a delete has been confirmed, only a later one can change that name.
   claim every envelope in @sent {
-    envelope.message is not :stored(name, number) or is_home_past(@nodes, name, number)
+    envelope.message is not :applied(name, number) or is_home_past(@nodes, name, number)
   }
   // These are what the proof remembers from one step to the next.
   claim are_in_step(@nodes) and every envelope in @sent { is_backed(@nodes, envelope) }
@@ -50,8 +50,8 @@ pub fn World.step(edit self, id: NodeId, event: Event) {
 
   // A copy of a put or a delete that has been confirmed changes nothing, at any node and however
   // late, and nor does an earlier one of that name.
-  claim if event is :arrival(_, :store(change)) and any envelope in old @sent {
-    envelope.message is :stored(name, number) and name == change.name and number >= change.number
+  claim if event is :arrival(_, :apply(change)) and any envelope in old @sent {
+    envelope.message is :applied(name, number) and name == change.name and number >= change.number
   } {
     has_same_contents(old @nodes[id].holdings, @nodes[id].holdings)
   }

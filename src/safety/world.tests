@@ -24,7 +24,7 @@ test "a world slides and recruits, and survives a replay of all that was sent" {
   for number in 0..16 {
     first = world.sent.size
     change = Change { name: "a{99 - number}", number }
-    for id in 0..4 { world.step(id, :arrival(:importer, :store(change))) }
+    for id in 0..4 { world.step(id, :arrival(:importer, :apply(change))) }
     world.deliver_from(first)
   }
 
