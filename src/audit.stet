@@ -5,7 +5,7 @@ import ./history { Scan }
 import ./importer { Importer }
 import ./node { Node }
 import ./policy { Load, NodeId, Threshold }
-import ./shard { Entry, Change, Shard, Version }
+import ./shard { Entry, Change, Row, Shard }
 
 pub table Violation | message: LogLine {
   gap               | "some names have no range"
@@ -106,12 +106,12 @@ pub fn check_rows(nodes: [Node], importer: Importer) {
 
 // True if `found` is what a name's last confirmed change leaves, or a later one that's in doubt.
 // Both are given as indexes of `sent`.
-fn may_have(sent: [Change], in_doubt: [Int], confirmed: Int?, name: Str, found: Version?) -> Bool {
-  (if confirmed is some(last) { found == sent[last].version() } else { found is none })
+fn may_have(sent: [Change], in_doubt: [Int], confirmed: Int?, name: Str, found: Row?) -> Bool {
+  (if confirmed is some(last) { found == sent[last].row() } else { found is none })
     or in_doubt.any(index => {
       sent[index].name == name
         and (confirmed is not some(last) or index > last)
-        and found == sent[index].version()
+        and found == sent[index].row()
     })
 }
 

@@ -1,7 +1,7 @@
 // The rows that one node has on its disk: those that it serves, and those on their way out.
 import ./policy { NodeId }
 import ./ranges { Range, Side }
-import ./shard { Change, Shard, Version, before_all_changes }
+import ./shard { Change, Row, Shard, before_all_changes }
 
 // Rows that have been given away. The giver no longer serves them, and never takes them back, but
 // it keeps them until the taker confirms that they're on its own disk.
@@ -33,7 +33,7 @@ pub spec fn Holdings.covers(self, name: Text) -> Bool {
 }
 
 // The row that's stored for a name, in the shard or the parcel.
-pub spec fn Holdings.stored(self, name: Text) -> Version? {
+pub spec fn Holdings.stored(self, name: Text) -> Row? {
   if @shard is some(kept) and kept.range.covers(name) { return kept.rows.get(name) }
   if @parcel is some(given) { given.shard.rows.get(name) } else { none }
 }
@@ -47,7 +47,7 @@ pub spec fn Holdings.last_delete(self, name: Text) -> Int {
 
 // Only a put or a delete with a higher number than this can change what's stored for the name.
 pub spec fn Holdings.latest(self, name: Text) -> Int {
-  if @stored(name) is some(version) { version.number } else { @last_delete(name) }
+  if @stored(name) is some(row) { row.number } else { @last_delete(name) }
 }
 
 // True if the parcel has `count` rows, and lies at that side of the range that's still served.
@@ -87,7 +87,7 @@ pub spec fn gains_change(before: Holdings, after: Holdings, change: Change) -> B
   before.serves(change.name) and every name: Text {
     after.covers(name) == before.covers(name)
       and after.stored(name)
-        == (if is_new and name == change.name { change.version() } else { before.stored(name) })
+        == (if is_new and name == change.name { change.row() } else { before.stored(name) })
       and after.last_delete(name)
         == if is_new and change.value is none and before.serves(name) {
           max(before.last_delete(name), change.number)

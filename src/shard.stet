@@ -6,10 +6,11 @@ import ./ranges { Range, Side }
 // A put, or a delete if it has no value. Later changes have higher numbers.
 pub data Change { name: Text, number: Int, value: Text? = "" }
 
-// What a shard keeps under a row's name.
-pub data Version { number: Int, value: Text }
+// What a shard stores under a name: the number and the value of the put that left it there.
+pub data Row { number: Int, value: Text }
 
-pub fn Change.version(self) -> Version? { @value.map(value => Version { number: @number, value }) }
+// The row that this change leaves, or none for a delete.
+pub fn Change.row(self) -> Row? { @value.map(value => Row { number: @number, value }) }
 
 // A row as a scan gives it.
 pub data Entry { name: Text, value: Text }
@@ -18,7 +19,7 @@ pub const before_all_changes = -1  // Numbers start at 0.
 
 pub type Shard {
   pub readonly range: Range,
-  pub readonly rows: sorted.SortedMap<Text, Version>,
+  pub readonly rows: sorted.SortedMap<Text, Row>,
 
   // The highest number of any delete in this range, which is all that a delete leaves behind. A
   // marker for each name would pile up in light nodes, and have to be carried along in every move.
@@ -47,8 +48,7 @@ pub fn Shard.apply(edit self, change: Change) -> ignorable Bool {
   spec is_new = change.number > (old self).latest(change.name)
   claim @range == old @range
   claim result == (change.value is none or @rows.has(change.name))
-  claim @rows.get(change.name)
-    == if is_new { change.version() } else { (old @rows).get(change.name) }
+  claim @rows.get(change.name) == if is_new { change.row() } else { (old @rows).get(change.name) }
   claim every name: Text {
     if name != change.name { @rows.get(name) == (old @rows).get(name) }
   }
@@ -61,15 +61,15 @@ pub fn Shard.apply(edit self, change: Change) -> ignorable Bool {
     }
 
   // Nearly every put is new, so it's quicker to undo the odd one than to search twice for each.
-  if change.number > @last_delete and change.version() is some(version) {
-    displaced = @rows.put(change.name, version)
+  if change.number > @last_delete and change.row() is some(row) {
+    displaced = @rows.put(change.name, row)
     if displaced is some(kept) and kept.number >= change.number { _ = @rows.put(change.name, kept) }
     return true
   }
 
   if change.number <= @latest(change.name) { return change.value is none or @rows.has(change.name) }
-  if change.version() is some(version) {
-    _ = @rows.put(change.name, version)
+  if change.row() is some(row) {
+    _ = @rows.put(change.name, row)
   } else {
     _ = @rows.remove(change.name)
     @last_delete = max(@last_delete, change.number)
@@ -84,7 +84,7 @@ pub fn Shard.list(self, range: Range) -> List<Entry> {
 
   from_low = @rows.iter().at_least(range.low)
   wanted = if range.high is some(end) { from_low.less_than(end) } else { from_low }
-  wanted.map((name, version) => Entry { name, value: version.value })
+  wanted.map((name, row) => Entry { name, value: row.value })
 }
 
 // True if `entries` are this shard's rows in `range`, each once and in order.
@@ -147,7 +147,7 @@ pub fn Shard.join(edit self, other: Shard) {
   add_all(edit @rows, other.rows)
 }
 
-fn add_all(edit rows: sorted.SortedMap<Text, Version>, more: sorted.SortedMap<Text, Version>) {
+fn add_all(edit rows: sorted.SortedMap<Text, Row>, more: sorted.SortedMap<Text, Row>) {
   proved require rows.is_valid() and more.is_valid()
 
   claim rows.is_valid()

@@ -12,7 +12,7 @@ test "a name is stored once, and keeps its latest row, whichever comes first" {
     shard.apply(Change { name: "bo", number, value: "v{number}" })
   }
 
-  expect shard.rows.get("bo") == Version { number: 5, value: "v5" } and shard.rows.size == 2
+  expect shard.rows.get("bo") == Row { number: 5, value: "v5" } and shard.rows.size == 2
 }
 
 test "a cut takes rows from the end that it's told to" {

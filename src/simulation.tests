@@ -282,7 +282,7 @@ test "every replay prints what one sorted list would, and ends with its rows" (
   expect outcome.is_settled and printed == expected.printed
   directory = outcome.cluster.loads().flat_map(load => {
     kept = outcome.cluster.nodes[load.node].holdings.shard else panic("a load has a shard")
-    kept.rows.iter().map((name, version) => (copy name, copy version.value))
+    kept.rows.iter().map((name, row) => (copy name, copy row.value))
   })
 
   expect directory == expected.directory

@@ -47,7 +47,7 @@ pub spec fn keeps_row(before: [Node], after: [Node], event: Event, name: Text) -
         or (event is :arrival(_, :apply(change))
           and change.name == name
           and was.latest(name) < change.number <= now.latest(name)
-          and now.stored(name) == change.version())
+          and now.stored(name) == change.row())
     }
   }
 }
