@@ -1,14 +1,40 @@
 // The ranges that the nodes start with.
-import ./names
+import ./alphabet
 import ./node { NodeCount }
 import ./policy { NodeId }
-import ./ranges { Range, has_no_gap_or_overlap, is_covered_once }
+import ./ranges { Range, chain_has_no_gap_or_overlap, has_no_gap_or_overlap, is_covered_once }
 
 // The range at each index is that node's, so they needn't be in alphabetical order.
 pub type Layout { pub readonly ranges: List<Range> }
   claim has_no_gap_or_overlap(@ranges)
 
-pub fn Layout.even(count: NodeCount) -> Layout { Layout { ranges: names.even_ranges(count) } }
+pub fn Layout.even(count: NodeCount) -> Layout { Layout { ranges: even_ranges(count) } }
+
+// Divides the alphabet evenly, as someone would who hadn't seen the import.
+fn even_ranges(count: NodeCount) -> List<Range> {
+  claim result.size == count and has_no_gap_or_overlap(result)
+
+  ranges = List.filled_by(count, index => Range {
+    low: if index == 0 { "" } else { boundary(index, count) },
+    high: if index + 1 < count { boundary(index + 1, count) } else { none },
+  })
+
+  proof chain_has_no_gap_or_overlap(ranges)
+  ranges
+}
+
+// The name that's `index / count` of the way through the alphabet, with just enough letters to tell
+// `count` such names apart.
+fn boundary(index: Int, count: NodeCount) -> Text {
+  var name = "", remainder = index, distinct_names = 1
+  while distinct_names < count {
+    name.push_char(alphabet.letter(remainder * alphabet.size / count))
+    remainder = remainder * alphabet.size % count
+    distinct_names *= alphabet.size
+  }
+
+  name
+}
 
 // The names that no node has, or two nodes that have the same name.
 pub type Flaw = gap(Range) | overlap(NodeId, NodeId)

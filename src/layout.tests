@@ -1,3 +1,17 @@
+test "the alphabet is divided evenly, among any number of nodes" {
+  expect even_ranges(1).map(range => "{range}") == [".."]
+  expect even_ranges(4).map(range => "{range}") == ["..g", "g..n", "n..t", "t.."]
+  many = even_ranges(each(26, 27, 677))
+  for index in 1..many.size { expect many[index - 1].is_followed_by(many[index]) }
+}
+
+// The claim only covers calls that return, and a range with no names in it would panic.
+test "the first ranges have no gap and no overlap" (more_nodes: u16) {
+  ranges = even_ranges(1 + more_nodes % 2000)
+  expect ranges[0].low == "" and ranges[ranges.size - 1].high is none
+  for index in 1..ranges.size { expect ranges[index - 1].is_followed_by(ranges[index]) }
+}
+
 const ends = ["", "Z", "a", "é"]
 
 // Ranges that only start and stop at `ends` cover every name once if they cover each of those once.
