@@ -1,11 +1,11 @@
 // Checks the spec's rules by looking at every node's disk at once, which no node can do. It doesn't
 // call the policy, so that a mistake there isn't repeated here.
 import sorted
-import ./history { Scan }
 import ./importer { Importer }
 import ./node { Node }
 import ./policy { Load, NodeId, Threshold }
-import ./shard { Entry, Change, Row, Shard }
+import ./shard { Change, Entry, Row, Shard }
+import ./work { Scan }
 
 pub table Violation | message: LogLine {
   gap               | "some names have no range"
@@ -75,7 +75,7 @@ fn check_coverage(homes: [Home]) {
 // stored twice, and nothing else is stored. So once all are confirmed, the directory equals the
 // final list.
 pub fn check_rows(nodes: [Node], importer: Importer) {
-  sent = importer.changes[..importer.offered]
+  sent = importer.work.changes[..importer.offered]
 
   // For each name that was sent, the index of its last confirmed change.
   var unseen = Map<Str, Int?>()

@@ -1,5 +1,6 @@
 // The audit is only worth something if it notices a broken rule, so these break each one.
 import ./ranges { Range }
+import ./work { Work }
 
 // An empty `high` stands for the end of the alphabet.
 fn node_with(low: Str, high: Str, changes: [Change] = []) -> Node {
@@ -35,7 +36,7 @@ test "a wrong number of rows is noticed" {
 }
 
 test "a row that's lost, doubled, changed or made up is noticed" {
-  var importer = Importer([put("al"), put("bo", 1)])
+  var importer = Importer(Work { changes: [put("al"), put("bo", 1)] })
   importer.tick()
   importer.receive(:applied("al", 0))
   good = node_with("", "", [put("al")])
@@ -59,7 +60,7 @@ test "balance means that no move is due" {
 
 test "every confirmed row is looked for, and a row that hasn't been sent mustn't be there" {
   changes = List.filled_by(70, number => put("n{number}", number))
-  var importer = Importer(changes)
+  var importer = Importer(Work { changes })
   importer.tick()
   for sent in changes[..3] { importer.receive(:applied(sent.name, sent.number)) }
   check_rows([node_with("", "", changes[..67])], importer)
@@ -72,7 +73,7 @@ test "every confirmed row is looked for, and a row that hasn't been sent mustn't
 
 test "a name is as its last confirmed change left it, or a later one that was sent" {
   changes = List.filled_by(3, number => Change { name: "al", number, value: "v{number}" })
-  var importer = Importer(changes)
+  var importer = Importer(Work { changes })
   importer.tick()
   importer.receive(:applied("al", 1))
   check_rows([node_with("", "", [changes[each(1, 2)]])], importer)
@@ -84,7 +85,7 @@ test "a name is as its last confirmed change left it, or a later one that was se
 test "a row may only be missing after a delete, and has to be once that's confirmed" {
   changes = [put("al"), Change { name: "al", number: 1, value: none }]
   (with_row, without) = ([node_with("", "", changes[..1])], [node_with("", "")])
-  var importer = Importer(changes)
+  var importer = Importer(Work { changes })
   importer.tick()
   importer.receive(:applied("al", 0))
   check_rows(with_row, importer)

@@ -1,14 +1,14 @@
 // The nodes and the importer together, with the audit watching each step. It knows nothing of time
 // or chance, so its caller chooses what happens next.
 import ./audit
-import ./history { Scan }
 import ./importer { Importer }
 import ./layout { Layout }
 import ./messages { Address, Envelope }
 import ./node { Node }
 import ./policy { Load, NodeId, Threshold }
 import ./ranges { Range }
-import ./shard { Entry, Change }
+import ./shard { Entry }
+import ./work { Work }
 
 // The parcels of one kind that have been sent, each counted once however often it's repeated.
 pub data Tally { parcels: Size = 0, rows: Size = 0 }
@@ -32,17 +32,12 @@ pub type Cluster {
   reference: audit.Reference = audit.Reference(),
 }
 
-pub fn Cluster.new(
-  first_layout: Layout,
-  first_threshold: Threshold,
-  take changes: List<Change>,
-  take scans: List<Scan> = [],
-) -> Cluster {
+pub fn Cluster.new(first_layout: Layout, first_threshold: Threshold, take work: Work) -> Cluster {
   claim result.has_ranges(first_layout.ranges)
 
   ranges = first_layout.ranges
   nodes = List.filled_by(ranges.size, id => Node(id, ranges.size, first_threshold, ranges[id]))
-  Cluster { first_threshold, nodes, importer: Importer(changes, scans) }
+  Cluster { first_threshold, nodes, importer: Importer(work) }
 }
 
 // True if there's a node for each range, and it serves exactly that one.
@@ -90,8 +85,8 @@ pub fn Cluster.deliver(edit self, envelope: Envelope) -> List<Envelope> {
 // Audits the scans that have finished since the last call, and passes on each one's rows in turn.
 pub fn Cluster.take_scans<E>(edit self, on_scan: fn([Entry]) fails E) {
   for listing in @importer.take_listings() {
-    scan = @importer.scans[@scanned.scans]
-    audit.check_scan(edit @reference, @importer.changes, scan, listing.entries)
+    scan = @importer.work.scans[@scanned.scans]
+    audit.check_scan(edit @reference, @importer.work.changes, scan, listing.entries)
     @scanned.scans += 1
     @scanned.rows += listing.entries.size
     @scanned.most_nodes = max(@scanned.most_nodes, listing.givers.size)

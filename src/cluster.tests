@@ -6,10 +6,12 @@ import ./model
 import ./names
 import ./network { Traffic }
 import ./node { NodeCount }
+import ./replay_file
 import ./summary
 import ./ranges { Range }
-import ./shard { Shard }
+import ./shard { Change, Shard }
 import ./simulation { Crashes, Outcome }
+import ./work { Scan }
 
 type Adversary {
   cluster: Cluster,
@@ -84,7 +86,11 @@ const row_count = 40
 fn play(seed: Int, node_count: NodeCount, threshold: Threshold, hot: names.Letters) -> Moved {
   var rng = random.new(seed)
   puts = names.make_puts(edit rng, row_count, hot, 90)
-  var game = Adversary { cluster: Cluster(Layout.even(node_count), threshold, puts), rng }
+  var game = Adversary {
+    cluster: Cluster(Layout.even(node_count), threshold, Work { changes: puts }),
+    rng,
+  }
+
   for _ in 0..3000 {
     game.misbehave()
     audit.check_ranges(game.cluster.nodes, game.cluster.stored_rows)
@@ -147,11 +153,8 @@ fn Adversary.repeat_line(edit self) {
 fn play_replay(seed: Int, node_count: NodeCount, threshold: Threshold) -> Int {
   var rng = random.new(seed), printed = "", scans_in_moves = 0
   file = model.make_file(edit rng, 80)
-  work = history.parse(file)
-  var game = Adversary {
-    cluster: Cluster(Layout.even(node_count), threshold, work.changes, work.scans),
-    rng,
-  }
+  work = replay_file.parse(file)
+  var game = Adversary { cluster: Cluster(Layout.even(node_count), threshold, work), rng }
 
   for step in 0..6000 {
     if step % 8 == 0 { game.repeat_line() } else { game.misbehave() }
@@ -237,7 +240,11 @@ fn printed_chart(cluster: Cluster) -> List<Text> {
 fn play_charts(seed: Int, node_count: NodeCount, threshold: Threshold) -> (Int, Int) {
   var rng = random.new(seed), untaken = 0, taken = 0
   puts = names.make_puts(edit rng, row_count, "cp", 90)
-  var game = Adversary { cluster: Cluster(Layout.even(node_count), threshold, puts), rng }
+  var game = Adversary {
+    cluster: Cluster(Layout.even(node_count), threshold, Work { changes: puts }),
+    rng,
+  }
+
   for _ in 0..2000 {
     game.misbehave()
     expected = game.true_chart()
@@ -282,7 +289,7 @@ fn cluster_with(counts: [Int; 4]) -> Cluster {
     }
   }
 
-  var cluster = Cluster(Layout.even(4), 4, puts)
+  var cluster = Cluster(Layout.even(4), 4, Work { changes: puts })
   _ = cluster.tick(:importer)
   for put in puts {
     for id in 0..4 { cluster.offer(id, put) }
@@ -367,7 +374,7 @@ test "the final audit checks the ranges too" {
 
 test "a wrong scan fails the audit, and isn't passed on" {
   whole = Range { low: "", high: none }
-  var cluster = Cluster(Layout.even(1), 4, [], [Scan { after: 0, range: whole }])
+  var cluster = Cluster(Layout.even(1), 4, Work { scans: [Scan { after: 0, range: whole }] })
   _ = cluster.tick(:importer)
   page = Page { node: 0, range: whole, entries: [Entry { name: "al", value: "" }] }
   _ = cluster.deliver(Envelope {

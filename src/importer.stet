@@ -1,10 +1,10 @@
 // The client that feeds changes to the nodes, and scans them, while they rebalance.
 import ./board { Board }
-import ./history { Scan }
 import ./messages { Envelope, Message, Page }
 import ./policy { NodeId }
 import ./ranges { Range }
-import ./shard { Entry, Change }
+import ./shard { Change, Entry }
+import ./work { Work }
 
 // The most changes that wait for a confirmation at once.
 const window = 64
@@ -16,11 +16,10 @@ pub data Listing { entries: List<Entry> = [], givers: Set<NodeId> = Set() }
 data Reading { rest: Range, listing: Listing = Listing {} }
 
 pub type Importer {
-  pub readonly changes: List<Change>,
+  pub readonly work: Work,
   pub readonly offered: Size = 0,         // The changes from this index on haven't been sent yet.
   unconfirmed: Map<Int, Change> = Map(),  // By number, since several may have one name.
-  pub readonly scans: List<Scan>,
-  // They run one at a time, so this is also the next one's index.
+  // Scans run one at a time, so this is also the next one's index.
   pub readonly scans_done: Size = 0,
   pub readonly pages_read: Size = 0,
   reading: Reading? = none,
@@ -33,24 +32,18 @@ pub type Importer {
     every _, change in @unconfirmed { not reading.rest.covers(change.name) }
   }
 
-// The changes need different numbers, from 0. Unless they're all puts of different names, they have
-// to be in the order of those numbers.
-pub fn Importer.new(take changes: List<Change>, take scans: List<Scan> = []) -> Importer {
-  Importer { changes, scans }
-}
+pub fn Importer.new(take work: Work) -> Importer { Importer { work } }
 
 pub fn Importer.confirmed_count(self) -> Int { @offered - @unconfirmed.size }
 
-pub fn Importer.line_count(self) -> Int { @changes.size + @scans.size }
-
 pub fn Importer.lines_done(self) -> Int { @confirmed_count() + @scans_done }
 
-pub fn Importer.is_done(self) -> Bool { @lines_done() == @line_count() }
+pub fn Importer.is_done(self) -> Bool { @lines_done() == @work.line_count() }
 
 // True if a node has said that the change at this index, or a later one of its name, is on its
 // disk.
 pub fn Importer.is_confirmed(self, index: Int) -> Bool {
-  index < @offered and not @unconfirmed.has(@changes[index].number)
+  index < @offered and not @unconfirmed.has(@work.changes[index].number)
 }
 
 // Repeats each unanswered request, since it may have been lost, or have met a busy or wrong node.
@@ -82,7 +75,7 @@ pub fn Importer.take_listings(edit self) -> List<Listing> { @listings.take() }
 fn Importer.fill_window(edit self) {
   loop {
     next_scan = @scans_done + if @reading is none { 0 } else { 1 }
-    is_scan_next = @scans.get(next_scan)?.after == @offered
+    is_scan_next = @work.scans.get(next_scan)?.after == @offered
     if not (if is_scan_next { @start_scan() } else { @offer_change() }) { return }
   }
 }
@@ -90,7 +83,7 @@ fn Importer.fill_window(edit self) {
 // Returns false if there's no change left, or the next one has to wait.
 fn Importer.offer_change(edit self) -> Bool {
   if @unconfirmed.size >= window { return false }
-  change = @changes.get(@offered) else return false
+  change = @work.changes.get(@offered) else return false
   if @reading is some(reading) and reading.rest.covers(change.name) { return false }
   @offered += 1
   @unconfirmed[change.number] = change
@@ -101,7 +94,7 @@ fn Importer.offer_change(edit self) -> Bool {
 // Returns false if the scan has to wait for the one before, or for a change in its range.
 fn Importer.start_scan(edit self) -> Bool {
   if @reading is not none { return false }
-  if @scans[@scans_done].range is some(range) {
+  if @work.scans[@scans_done].range is some(range) {
     if @unconfirmed.any((_, change) => range.covers(change.name)) { return false }
     @reading = Reading { rest: range }
     @ask_for_page()

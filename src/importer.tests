@@ -1,5 +1,6 @@
 import ./messages { Report }
 import ./policy { Load }
+import ./work { Scan }
 
 fn news(node: Size, version: Size, low: Str, high: Text?) -> Message {
   :news(Report { node, version, load: Load { node, range: Range { low, high }, rows: 0 } })
@@ -18,7 +19,8 @@ fn Importer.sent_numbers(edit self) -> List<Int> {
 }
 
 test "a change follows the news until it's confirmed" {
-  var importer = Importer([Change { name: "mo", number: 0 }])
+  changes: List<Change> = [Change { name: "mo", number: 0 }]
+  var importer = Importer(Work { changes })
   importer.tick()
   expect importer.destinations() == ""
   importer.receive(news(0, 0, "", none))
@@ -36,7 +38,8 @@ test "a change follows the news until it's confirmed" {
 }
 
 test "each confirmation makes room for one more change, however often it's repeated" {
-  var importer = Importer(List.filled_by(100, number => Change { name: "{number}", number }))
+  changes = List.filled_by(100, number => Change { name: "{number}", number })
+  var importer = Importer(Work { changes })
   importer.receive(news(0, 0, "", none))
   importer.tick()
   expect importer.take_outbox().size == 64
@@ -46,7 +49,8 @@ test "each confirmation makes room for one more change, however often it's repea
 }
 
 test "a late confirmation isn't taken for that of a later change of the same name" {
-  var importer = Importer([Change { name: "mo", number: 0 }, Change { name: "mo", number: 1 }])
+  changes: List<Change> = [Change { name: "mo", number: 0 }, Change { name: "mo", number: 1 }]
+  var importer = Importer(Work { changes })
   importer.tick()
   for _ in 0..2 { importer.receive(:applied("mo", 0)) }
   expect importer.is_confirmed(0) and not importer.is_confirmed(1)
@@ -54,12 +58,8 @@ test "a late confirmation isn't taken for that of a later change of the same nam
 
 test "a delete waits for the earlier puts, and later lines don't wait for it" {
   values: List<Text?> = ["put", none, none, "put"]
-  var importer = Importer(List.filled_by(4, number => Change {
-    name: "{number}",
-    number,
-    value: values[number],
-  }))
-
+  changes = List.filled_by(4, number => Change { name: "{number}", number, value: values[number] })
+  var importer = Importer(Work { changes })
   importer.receive(news(0, 0, "", none))
   importer.tick()
   expect importer.sent_numbers() == [0, 3]
@@ -79,7 +79,8 @@ fn Importer.is_asking(edit self) -> Bool {
 
 test "a scan waits for earlier changes in its range, and later ones there wait for it" {
   changes = List.filled_by(4, number => Change { name: ["al", "mo", "bo", "my"][number], number })
-  var importer = Importer(changes, [Scan { after: 2, range: Range { low: "m", high: "n" } }])
+  scan = Scan { after: 2, range: Range { low: "m", high: "n" } }
+  var importer = Importer(Work { changes, scans: [scan] })
   importer.receive(news(0, 0, "", none))
   importer.tick()
   expect not importer.is_asking() and importer.offered == 2
@@ -93,7 +94,7 @@ test "a scan waits for earlier changes in its range, and later ones there wait f
 
 test "a scan reads each part of its range once, and ignores the pages of another scan" {
   whole = Scan { after: 0, range: Range { low: "", high: none } }
-  var importer = Importer([], [whole, Scan { after: 0, range: none }, whole])
+  var importer = Importer(Work { scans: [whole, Scan { after: 0, range: none }, whole] })
   importer.tick()
   first = page(0, 5, "", "c", ["al"])
   for message in [

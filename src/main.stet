@@ -3,16 +3,17 @@ import cli
 import io
 import system
 import ./audit
-import ./history { History }
 import ./layout { Layout }
 import ./layout_file
 import ./names { Letters }
 import ./network { Faults, Percent }
 import ./node { NodeCount }
 import ./policy { Threshold }
+import ./replay_file
 import ./simulation { Patience, Settings }
 import ./summary
 import ./timeline { Timeline }
+import ./work { Work }
 
 // Imports a skewed directory into simulated nodes that keep one sorted range each, through crashes
 // and message faults. Reports the balance and the rows moved.
@@ -45,7 +46,7 @@ Options is cli.Cli {
   crash as "--crash PERCENT"
 }
 
-fn Options.settings(self, take first_layout: Layout, take replay: History?) -> Settings {
+fn Options.settings(self, take first_layout: Layout, take replay: Work?) -> Settings {
   Settings {
     layout: first_layout,
     threshold: @threshold,
@@ -98,14 +99,14 @@ fn Options.read_layout(self) -> Layout {
   layout_file.parse(contents) catch mistake { fail BadRanges { file, mistake } }
 }
 
-data BadReplay { input: LogLine, line: history.BadLine }
+data BadReplay { input: LogLine, line: replay_file.BadLine }
 
-fn Options.read_replay(self) -> History? {
+fn Options.read_replay(self) -> Work? {
   file = try @replay
   refuse_clash("--replay", ["--rows", "--hot", "--skew", "--sorted"])
   input: LogLine = if file.file() is some(named) { "{named}" } else { "standard input" }
   contents = io.reader_or_stdin(file.path()).read_all()
-  history.parse(contents) catch line { fail BadReplay { input, line } }
+  replay_file.parse(contents) catch line { fail BadReplay { input, line } }
 }
 
 spec fn has_written_every_scan() -> Bool {

@@ -639,7 +639,7 @@ test "a mistake in a replay names its file, or standard input" with scenarios {
   })
 }
 
-table line_with(mistake: history.Mistake) -> List<u8> {
+table line_with(mistake: replay_file.Mistake) -> List<u8> {
   :not_utf8        => concat(["put\t", [0xff]])
   :unknown_command => concat(["get\tann"])
   :no_name         => concat(["delete"])
@@ -647,7 +647,7 @@ table line_with(mistake: history.Mistake) -> List<u8> {
 }
 
 test "every mistake in a replay says which input and line it's in" with scenarios {
-  mistake = each(history.Mistake.all)
+  mistake = each(replay_file.Mistake.all)
   (file, name) = each(("work.tsv", "work.tsv"), ("./old.tsv", "./old.tsv"), ("-", "standard input"))
   other_options = each("", "--ranges ranges.tsv")
   work = concat(["scan\n\n", line_with(mistake)])

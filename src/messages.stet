@@ -1,7 +1,7 @@
 // Everything that's sent over the network. Any message may be lost, repeated or delivered late.
 import ./policy { Load, NodeId }
 import ./ranges { Range }
-import ./shard { Entry, Change, Shard }
+import ./shard { Change, Entry, Shard }
 
 pub type Address = node(NodeId) | importer
 

@@ -4,7 +4,6 @@ import io
 import random
 import ./audit
 import ./cluster { Cluster }
-import ./history { History }
 import ./layout { Layout }
 import ./messages { Address, Envelope }
 import ./names { Letters }
@@ -12,6 +11,7 @@ import ./network { Faults, Network, Percent, Traffic, happens }
 import ./policy { NodeId, Threshold }
 import ./shard { Entry }
 import ./timeline { Timeline }
+import ./work { Work }
 
 pub type Patience = Duration where it > 0s, "has to be more than 0"
 
@@ -22,7 +22,7 @@ pub data Settings {
   hot: Letters,
   skew: Percent,
   is_sorted: Bool,
-  replay: History? = none,  // This takes the place of the rows that the four above would make up.
+  replay: Work? = none,  // This takes the place of the rows that the four above would make up.
   faults: Faults,
   crash: Percent,
   patience: Patience,
@@ -97,21 +97,20 @@ pub fn run(take settings: Settings, on_scan: fn([Entry]) fails io.Error) -> Outc
   }
 }
 
-fn make_up_history(settings: Settings) -> History {
+fn make_up_work(settings: Settings) -> Work {
   // The rows have a stream of their own, so that a seed imports the same names under any faults.
   var name_rng = random.stream(settings.seed, 0)
   var changes = names.make_puts(edit name_rng, settings.rows, settings.hot, settings.skew)
   if settings.is_sorted { changes.sort_with((a, b) => a.name < b.name) }
-  History { changes }
+  Work { changes }
 }
 
 fn Simulation.new(take settings: Settings) -> Simulation {
   claim result.cluster.has_ranges((old settings).layout.ranges)
 
-  work = settings.replay.take() else make_up_history(settings)
-  History { changes, scans } = take work
+  work = settings.replay.take() else make_up_work(settings)
   var simulation = Simulation {
-    cluster: Cluster(settings.layout, settings.threshold, changes, scans),
+    cluster: Cluster(settings.layout, settings.threshold, work),
     network: Network(settings.faults, random.stream(settings.seed, 1)),
     rng: random.stream(settings.seed, 2),
     crash_chance: settings.crash,

@@ -1,9 +1,10 @@
-import ./history { Scan }
 import ./messages { Move }
 import ./model
+import ./replay_file
 import ./summary
 import ./ranges { Range }
 import ./shard { Change }
+import ./work { Scan }
 
 fn stormy() -> Settings {
   Settings {
@@ -216,7 +217,7 @@ test "the last late messages reach even a node that was down as the run settled"
 }
 
 fn imported_puts(settings: Settings) -> List<Change> {
-  Simulation(settings).cluster.importer.changes
+  Simulation(settings).cluster.importer.work.changes
 }
 
 test "a sorted import has the same rows, in alphabetical order" {
@@ -258,7 +259,7 @@ test "packed parcels renew the patience too, after the last row is confirmed" {
 
 test "finished scans renew the patience" {
   scans = List.filled(100, Scan { after: 0, range: Range { low: "", high: none } })
-  calm = Settings { ..stormy(), replay: History { scans }, faults: Faults {}, crash: 0 }
+  calm = Settings { ..stormy(), replay: Work { scans }, faults: Faults {}, crash: 0 }
   outcome = outcome_of(Settings { ..calm, patience: 300ms })
   expect outcome.is_settled and outcome.elapsed > 3s and outcome.cluster.scanned.scans == 100
 }
@@ -267,7 +268,12 @@ test "finished scans renew the patience" {
 fn replay_sample(sample: Sample, settings: Settings) -> (Outcome, Text, model.Model) {
   var rng = random.new(sample.seed), printed = ""
   file = model.make_file(edit rng, sample.rows)
-  replay = Settings { ..settings, threshold: 1 + sample.threshold % 3, replay: history.parse(file) }
+  replay = Settings {
+    ..settings,
+    threshold: 1 + sample.threshold % 3,
+    replay: replay_file.parse(file),
+  }
+
   outcome = run(replay, scan => printed.add(summary.describe_scan(scan)))
   (outcome, printed, model.replay(file))
 }
@@ -302,7 +308,7 @@ test "a replay that stalls has printed only its first scans, each whole" (
 
 test "a scan of many nodes renews the patience with each page" {
   scans = [Scan { after: 0, range: Range { low: "", high: none } }]
-  calm = Settings { ..stormy(), replay: History { scans }, faults: Faults {}, crash: 0 }
+  calm = Settings { ..stormy(), replay: Work { scans }, faults: Faults {}, crash: 0 }
   outcome = outcome_of(Settings { ..calm, layout: Layout.even(40), patience: 150ms })
   expect outcome.is_settled and outcome.elapsed > 300ms
 }

@@ -58,7 +58,7 @@ fn result(outcome: Outcome) -> Text {
     return "settled after {time}, with {cluster.stored_rows.with_noun("row")}"
   }
 
-  (done, total) = (cluster.importer.lines_done().with_commas(), cluster.importer.line_count())
+  (done, total) = (cluster.importer.lines_done().with_commas(), cluster.importer.work.line_count())
   in_parcels = cluster.stored_rows - cluster.nodes.sum(node => node.holdings.row_count())
   progress = if outcome.is_replay {
     "{done} of {total.with_noun("line")} done and {in_parcels.with_noun("row")}"
@@ -86,7 +86,7 @@ fn most_rows(cluster: Cluster) -> Int {
 fn most_rows_without_moves(outcome: Outcome) -> Int {
   ranges = outcome.first_layout.ranges.sorted_by(range => range.low[..])
   var counts = List.filled(ranges.size, 0), seen = Set<Str>()
-  for change in reverse outcome.cluster.importer.changes {
+  for change in reverse outcome.cluster.importer.work.changes {
     // Made-up names never repeat, so they're spared the search.
     is_last_of_name = not outcome.is_replay or seen.add(change.name)
     if is_last_of_name and change.value is not none {

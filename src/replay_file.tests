@@ -1,7 +1,7 @@
 fn put(name: Str, number: Int, value: Str) -> Change { Change { name, number, value } }
 
 test "puts and deletes are numbered in order, and each scan knows its place among them" {
-  expect parse("scan\nput\tal\t1\ndelete\tal\nscan\ta\tb\nput\tbo\t2\n") == History {
+  expect parse("scan\nput\tal\t1\ndelete\tal\nscan\ta\tb\nput\tbo\t2\n") == Work {
     changes: [put("al", 0, "1"), Change { name: "al", number: 1, value: none }, put("bo", 2, "2")],
     scans: [
       Scan { after: 0, range: Range { low: "", high: none } },
@@ -16,7 +16,7 @@ test "fields are kept exactly, and a value may be empty or left out" {
 }
 
 test "a line ends in LF, in CR LF or at the file's end, and empty ones are skipped" {
-  expect parse(each("", "\n", "\r\n\n")) == History {}
+  expect parse(each("", "\n", "\r\n\n")) == Work {}
   expect parse("\nput\tal\t1\r\n\r\nput\tbo\t2\r\r\nput\tcy\t3\r").changes
     == [put("al", 0, "1"), put("bo", 1, "2\r"), put("cy", 2, "3\r")]
 }
