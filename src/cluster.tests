@@ -3,7 +3,7 @@
 import random
 import ./messages { Move, Page, Step }
 import ./model
-import ./names
+import ./made_up
 import ./network { Traffic }
 import ./node { NodeCount }
 import ./replay_file
@@ -83,11 +83,11 @@ fn Adversary.moved_by_mail(self) -> Moved {
 const row_count = 40
 
 // Audits the cluster after every step, and then lets it settle.
-fn play(seed: Int, node_count: NodeCount, threshold: Threshold, hot: names.Letters) -> Moved {
+fn play(seed: Int, node_count: NodeCount, threshold: Threshold, hot: made_up.Letters) -> Moved {
   var rng = random.new(seed)
-  puts = names.make_puts(edit rng, row_count, hot, 90)
+  puts = made_up.make_puts(edit rng, row_count, hot, 90)
   var game = Adversary {
-    cluster: Cluster(Layout.even(node_count), threshold, Work { changes: puts }),
+    cluster: Cluster(Layout.even(node_count), threshold, Work { source: :made_up, changes: puts }),
     rng,
   }
 
@@ -239,9 +239,9 @@ fn printed_chart(cluster: Cluster) -> List<Text> {
 // many after.
 fn play_charts(seed: Int, node_count: NodeCount, threshold: Threshold) -> (Int, Int) {
   var rng = random.new(seed), untaken = 0, taken = 0
-  puts = names.make_puts(edit rng, row_count, "cp", 90)
+  puts = made_up.make_puts(edit rng, row_count, "cp", 90)
   var game = Adversary {
-    cluster: Cluster(Layout.even(node_count), threshold, Work { changes: puts }),
+    cluster: Cluster(Layout.even(node_count), threshold, Work { source: :made_up, changes: puts }),
     rng,
   }
 
@@ -289,7 +289,7 @@ fn cluster_with(counts: [Int; 4]) -> Cluster {
     }
   }
 
-  var cluster = Cluster(Layout.even(4), 4, Work { changes: puts })
+  var cluster = Cluster(Layout.even(4), 4, Work { source: :made_up, changes: puts })
   _ = cluster.tick(:importer)
   for put in puts {
     for id in 0..4 { cluster.offer(id, put) }

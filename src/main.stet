@@ -5,7 +5,7 @@ import system
 import ./audit
 import ./layout { Layout }
 import ./layout_file
-import ./names { Letters }
+import ./made_up { Letters }
 import ./network { Faults, Percent }
 import ./node { NodeCount }
 import ./policy { Threshold }
@@ -46,15 +46,11 @@ Options is cli.Cli {
   crash as "--crash PERCENT"
 }
 
-fn Options.settings(self, take first_layout: Layout, take replay: Work?) -> Settings {
+fn Options.settings(self, take first_layout: Layout, take work: Work) -> Settings {
   Settings {
     layout: first_layout,
     threshold: @threshold,
-    rows: @rows,
-    hot: @hot,
-    skew: @skew,
-    is_sorted: @sorted,
-    replay,
+    work,
     faults: Faults { loss: @loss, repeat: @repeat, late: @late },
     crash: @crash,
     patience: @patience,
@@ -101,8 +97,8 @@ fn Options.read_layout(self) -> Layout {
 
 data BadReplay { input: LogLine, line: replay_file.BadLine }
 
-fn Options.read_replay(self) -> Work? {
-  file = try @replay
+fn Options.read_work(self) -> Work {
+  file = @replay else return made_up.make_work(@seed, @rows, @hot, @skew, @sorted)
   refuse_clash("--replay", ["--rows", "--hot", "--skew", "--sorted"])
   input: LogLine = if file.file() is some(named) { "{named}" } else { "standard input" }
   contents = io.reader_or_stdin(file.path()).read_all()
@@ -142,7 +138,7 @@ fn main() -> u8 {
   }
 
   refuse_repeats(["--ranges", "--replay"]) catch e { return cli.report(e) }
-  (first_layout, replay) = (options.read_layout(), options.read_replay()) catch e {
+  (first_layout, work) = (options.read_layout(), options.read_work()) catch e {
     return match e {
       cli.Error(clash) => cli.report(clash)
       io.Error(reason) => io.report(2, "ranges: {reason}")
@@ -154,7 +150,7 @@ fn main() -> u8 {
 
   var is_settled = false
   io.with_stdout(add => {
-    outcome = simulation.run(options.settings(first_layout, replay), scan => {
+    outcome = simulation.run(options.settings(first_layout, work), scan => {
       add(summary.describe_scan(scan))
       _ = Stdout.flush()  // If output was lost, the next `add` fails, or else `with_stdout` does.
     })

@@ -58,10 +58,7 @@ test "each option reaches the simulation" with scenarios {
   settings = Settings {
     layout: Layout.even(5),
     threshold: 3,
-    rows: 70,
-    hot: "ck",
-    skew: 80,
-    is_sorted,
+    work: made_up.make_work(seed: 7, rows: 70, hot: "ck", skew: 80, is_sorted),
     faults: Faults { loss: 15, repeat: 25, late: 4 },
     crash: 6,
     patience: 10m,

@@ -1,12 +1,10 @@
-// Runs an import or a replay on a cluster in simulated time, with crashes and message faults
-// throughout.
+// Does a run's work on a cluster in simulated time, with crashes and message faults throughout.
 import io
 import random
 import ./audit
 import ./cluster { Cluster }
 import ./layout { Layout }
 import ./messages { Address, Envelope }
-import ./names { Letters }
 import ./network { Faults, Network, Percent, Traffic, happens }
 import ./policy { NodeId, Threshold }
 import ./shard { Entry }
@@ -18,11 +16,7 @@ pub type Patience = Duration where it > 0s, "has to be more than 0"
 pub data Settings {
   layout: Layout,
   threshold: Threshold,
-  rows: Size,
-  hot: Letters,
-  skew: Percent,
-  is_sorted: Bool,
-  replay: Work? = none,  // This takes the place of the rows that the four above would make up.
+  work: Work,
   faults: Faults,
   crash: Percent,
   patience: Patience,
@@ -36,7 +30,6 @@ pub data Outcome {
   cluster: Cluster,
   traffic: Traffic,
   crashes: Crashes,
-  is_replay: Bool = false,
 }
 
 pub data Crashes { total: Size = 0, in_moves: Size = 0 }
@@ -78,39 +71,21 @@ pub fn run(take settings: Settings, on_scan: fn([Entry]) fails io.Error) -> Outc
       and audit.check_scan never failed
   }
 
-  (patience, is_replay) = (settings.patience, settings.replay is not none)
-  first_layout = settings.layout
+  (patience, first_layout) = (settings.patience, settings.layout)
   var simulation = Simulation(settings)
   is_settled = simulation.run_until_settled(patience, on_scan)
   elapsed = simulation.timeline.now
   if is_settled { simulation.deliver_stragglers() }
   simulation.cluster.audit()
   Simulation { cluster, network, crashes, .. } = take simulation
-  Outcome {
-    is_settled,
-    elapsed,
-    first_layout,
-    cluster,
-    traffic: network.traffic,
-    crashes,
-    is_replay,
-  }
-}
-
-fn make_up_work(settings: Settings) -> Work {
-  // The rows have a stream of their own, so that a seed imports the same names under any faults.
-  var name_rng = random.stream(settings.seed, 0)
-  var changes = names.make_puts(edit name_rng, settings.rows, settings.hot, settings.skew)
-  if settings.is_sorted { changes.sort_with((a, b) => a.name < b.name) }
-  Work { changes }
+  Outcome { is_settled, elapsed, first_layout, cluster, traffic: network.traffic, crashes }
 }
 
 fn Simulation.new(take settings: Settings) -> Simulation {
   claim result.cluster.has_ranges((old settings).layout.ranges)
 
-  work = settings.replay.take() else make_up_work(settings)
   var simulation = Simulation {
-    cluster: Cluster(settings.layout, settings.threshold, work),
+    cluster: Cluster(settings.layout, settings.threshold, take settings.work),
     network: Network(settings.faults, random.stream(settings.seed, 1)),
     rng: random.stream(settings.seed, 2),
     crash_chance: settings.crash,

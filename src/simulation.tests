@@ -1,3 +1,4 @@
+import ./made_up
 import ./messages { Move }
 import ./model
 import ./replay_file
@@ -10,10 +11,7 @@ fn stormy() -> Settings {
   Settings {
     layout: Layout.even(8),
     threshold: 4,
-    rows: 400,
-    hot: "s",
-    skew: 90,
-    is_sorted: false,
+    work: made_up.make_work(1, 400, "s", 90),
     faults: Faults { loss: 20, repeat: 20, late: 10 },
     crash: 5,
     patience: 10m,
@@ -30,7 +28,7 @@ fn expect_balanced(settings: Settings) {
   counts = outcome.cluster.loads().map(load => load.rows)
   expect outcome.is_settled
     and counts.size == settings.layout.ranges.size
-    and counts.sum() == settings.rows
+    and counts.sum() == settings.work.changes.size
   expect counts.all(rows => rows <= settings.threshold or counts.all(other => rows < 8 * other))
 }
 
@@ -66,9 +64,7 @@ fn Sample.settings(self, loss: Percent, crash: Percent) -> Settings {
     ..stormy(),
     layout: Layout.even(@nodes),
     threshold: @threshold,
-    rows: @rows,
-    skew: @skew,
-    is_sorted: @is_sorted,
+    work: made_up.make_work(@seed, @rows, "s", @skew, @is_sorted),
     faults: Faults { loss, repeat: @repeat, late: @late },
     crash,
     seed: @seed,
@@ -93,7 +89,11 @@ test "a run passes its audit even if the faults are too bad to finish" (
 }
 
 test "nodes that crash at every other step still settle" {
-  expect_balanced(Settings { ..stormy(), crash: 50, is_sorted: true })
+  expect_balanced(Settings {
+    ..stormy(),
+    crash: 50,
+    work: made_up.make_work(1, 400, "s", 90, is_sorted: true),
+  })
 }
 
 test "a run that can't make progress gives up" {
@@ -207,7 +207,7 @@ test "a node comes back from a crash by restarting, and asks the others for news
 }
 
 test "the last late messages reach even a node that was down as the run settled" {
-  var simulation = Simulation(Settings { ..stormy(), rows: 0, crash: 100 })
+  var simulation = Simulation(Settings { ..stormy(), work: Work {}, crash: 100 })
   simulation.down.add(0)
   simulation.timeline.schedule(2s, :arrival(put_al()))
   simulation.deliver_stragglers()
@@ -216,29 +216,16 @@ test "the last late messages reach even a node that was down as the run settled"
   expect simulation.cluster.audit() fails :row_invented
 }
 
-fn imported_puts(settings: Settings) -> List<Change> {
-  Simulation(settings).cluster.importer.work.changes
-}
-
-test "a sorted import has the same rows, in alphabetical order" {
-  unsorted = imported_puts(stormy())
-  expect not unsorted.map(put => put.name).is_sorted()
-  expect imported_puts(Settings { ..stormy(), is_sorted: true })
-    == unsorted.sorted_by(put => put.name[..])
-}
-
-test "the names follow the seed, the letters and the skew, and not the faults" {
-  puts = imported_puts(stormy())
-  expect puts.size == 400 and 340 < puts.count(put => put.name.starts_with("s")) < 380
-  expect imported_puts(Settings { ..stormy(), faults: Faults {}, crash: 0 }) == puts
-  expect imported_puts(Settings { ..stormy(), seed: 2 }) != puts
+test "the faults change nothing about what's imported" {
+  calm = Settings { ..stormy(), faults: Faults {}, crash: 0 }
+  expect Simulation(each(stormy(), calm)).cluster.importer.work == stormy().work
 }
 
 test "confirmed rows renew the patience" {
   calm = Settings {
     ..stormy(),
     layout: Layout.even(1),
-    rows: 2000,
+    work: made_up.make_work(1, 2000, "s", 90),
     faults: Faults { loss: 20 },
     crash: 0,
   }
@@ -248,7 +235,7 @@ test "confirmed rows renew the patience" {
 }
 
 test "packed parcels renew the patience too, after the last row is confirmed" {
-  var simulation = Simulation(Settings { ..stormy(), rows: 0, faults: Faults {}, crash: 0 })
+  var simulation = Simulation(Settings { ..stormy(), work: Work {}, faults: Faults {}, crash: 0 })
   for number in 0..400 {
     put = Change { name: "a{number}", number }
     simulation.deliver(Envelope { from: :importer, to: :node(0), message: :apply(put) })
@@ -259,7 +246,7 @@ test "packed parcels renew the patience too, after the last row is confirmed" {
 
 test "finished scans renew the patience" {
   scans = List.filled(100, Scan { after: 0, range: Range { low: "", high: none } })
-  calm = Settings { ..stormy(), replay: Work { scans }, faults: Faults {}, crash: 0 }
+  calm = Settings { ..stormy(), work: Work { scans }, faults: Faults {}, crash: 0 }
   outcome = outcome_of(Settings { ..calm, patience: 300ms })
   expect outcome.is_settled and outcome.elapsed > 3s and outcome.cluster.scanned.scans == 100
 }
@@ -271,7 +258,7 @@ fn replay_sample(sample: Sample, settings: Settings) -> (Outcome, Text, model.Mo
   replay = Settings {
     ..settings,
     threshold: 1 + sample.threshold % 3,
-    replay: replay_file.parse(file),
+    work: replay_file.parse(file),
   }
 
   outcome = run(replay, scan => printed.add(summary.describe_scan(scan)))
@@ -308,7 +295,7 @@ test "a replay that stalls has printed only its first scans, each whole" (
 
 test "a scan of many nodes renews the patience with each page" {
   scans = [Scan { after: 0, range: Range { low: "", high: none } }]
-  calm = Settings { ..stormy(), replay: Work { scans }, faults: Faults {}, crash: 0 }
+  calm = Settings { ..stormy(), work: Work { scans }, faults: Faults {}, crash: 0 }
   outcome = outcome_of(Settings { ..calm, layout: Layout.even(40), patience: 150ms })
   expect outcome.is_settled and outcome.elapsed > 300ms
 }

@@ -10,13 +10,13 @@ const bar_width = 30
 
 pub fn describe(outcome: Outcome) -> Text {
   cluster = outcome.cluster
-  scans_line = if outcome.is_replay { "\nScans     {scans(cluster.scanned)}" } else { "" }
+  wording = wording_for(cluster)
   """
     {chart(cluster)}
-    Result    {result(outcome)}
+    Result    {result(outcome, wording.progress)}
     Balance   {balance(outcome)}
     Moves     {moves(cluster)}
-    Moved     {rows_moved(cluster.moved)}{scans_line}
+    Moved     {rows_moved(cluster.moved)}{wording.scans_line}
     Messages  {messages(outcome.traffic)}
     Crashes   {crashes(outcome.crashes)}
     Audit     no gap or overlap, each row stored once, no needless recruit
@@ -51,22 +51,30 @@ fn chart(cluster: Cluster) -> Text {
   unicode.format_table(lines, [:right, :left, :right])
 }
 
-fn result(outcome: Outcome) -> Text {
-  cluster = outcome.cluster
-  time = "{outcome.elapsed.float_seconds().to_fixed(2)}s of simulated time"
-  if outcome.is_settled {
-    return "settled after {time}, with {cluster.stored_rows.with_noun("row")}"
-  }
+// The report speaks of an import's rows, but of a replay's lines and scans.
+data Wording { progress: Text, scans_line: Text = "" }
 
+fn wording_for(cluster: Cluster) -> Wording {
   (done, total) = (cluster.importer.lines_done().with_commas(), cluster.importer.work.line_count())
   in_parcels = cluster.stored_rows - cluster.nodes.sum(node => node.holdings.row_count())
-  progress = if outcome.is_replay {
-    "{done} of {total.with_noun("line")} done and {in_parcels.with_noun("row")}"
-  } else {
-    "{done} of {total.with_noun("row")} confirmed and {in_parcels.with_commas()}"
+  match cluster.importer.work.source {
+    :made_up => Wording {
+      progress: "{done} of {total.with_noun("row")} confirmed and {in_parcels.with_commas()}",
+    }
+    :replay => Wording {
+      progress: "{done} of {total.with_noun("line")} done and {in_parcels.with_noun("row")}",
+      scans_line: "\nScans     {scans(cluster.scanned)}",
+    }
   }
+}
 
-  "stalled after {time}, with {progress} between nodes"
+fn result(outcome: Outcome, progress: Str) -> Text {
+  time = "{outcome.elapsed.float_seconds().to_fixed(2)}s of simulated time"
+  if outcome.is_settled {
+    "settled after {time}, with {outcome.cluster.stored_rows.with_noun("row")}"
+  } else {
+    "stalled after {time}, with {progress} between nodes"
+  }
 }
 
 fn balance(outcome: Outcome) -> Text {
@@ -85,14 +93,10 @@ fn most_rows(cluster: Cluster) -> Int {
 // What the fullest node would hold of the rows left at the end, if no boundary had ever moved.
 fn most_rows_without_moves(outcome: Outcome) -> Int {
   ranges = outcome.first_layout.ranges.sorted_by(range => range.low[..])
-  var counts = List.filled(ranges.size, 0), seen = Set<Str>()
-  for change in reverse outcome.cluster.importer.work.changes {
-    // Made-up names never repeat, so they're spared the search.
-    is_last_of_name = not outcome.is_replay or seen.add(change.name)
-    if is_last_of_name and change.value is not none {
-      counts[ranges.partition_point(range => range.low <= change.name) - 1] += 1
-    }
-  }
+  var counts = List.filled(ranges.size, 0)
+  outcome.cluster.importer.work.each_name_left(name => {
+    counts[ranges.partition_point(range => range.low <= name) - 1] += 1
+  })
 
   counts.max() else panic("no nodes")
 }

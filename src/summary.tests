@@ -19,7 +19,7 @@ test "each kind of parcel has its own figure, and the total has them all" {
 fn cluster_in_mid_move() -> Cluster {
   homes = [("al", 0), ("bo", 0), ("cy", 0), ("i", 1), ("sy", 2), ("ty", 2), ("di", 0)]
   puts = List.filled_by(homes.size, number => Change { name: homes[number].0, number })
-  var cluster = Cluster(Layout.even(3), 8, Work { changes: puts })
+  var cluster = Cluster(Layout.even(3), 8, Work { source: :made_up, changes: puts })
   _ = cluster.tick(:importer)
   for index, put in puts[..6] {
     request = Envelope { from: :importer, to: :node(homes[index].1), message: :apply(put) }
