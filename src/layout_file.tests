@@ -10,31 +10,35 @@ test "fields are kept exactly, even a CR or a later byte order mark" {
   expect ranges_in("\t{end}\r\n{end}\t") == ["..{end}", "{end}.."]
 }
 
-fn expect_mistake(file: [u8], expected: Mistake) {
-  expect parse(file) fails mistake and mistake == expected
+fn expect_mistake(file: [u8], message: Str) {
+  expect parse(file) fails mistake and "{mistake}" == message
 }
 
 test "the first line that can't be read is given, counting empty ones, ahead of other mistakes" {
   start = each("\tg\n\r\n", "z\ta\n\n", "\t\n\t\n")
   for line in ["g", " ", "g n", "g\tn\t", "g\tn\textra", "\t\t"] {
-    expect_mistake(concat([start, line, "\n", [0xff]]), :wrong_tabs(3))
+    file = concat([start, line, "\n", [0xff]])
+    expect_mistake(file, "line 3: this has to be FROM, one tab, and TO")
   }
 
-  expect_mistake(concat([start, "g\t", [0xc3], "\nn\n"]), :not_utf8(3))
+  expect_mistake(concat([start, "g\t", [0xc3], "\nn\n"]), "line 3: this isn't UTF-8")
 }
 
 test "a range with no names is refused, even if the others have them all" {
-  expect_mistake("\tm\n\n{each("m\tm", "m\tg", "adam\tZoe")}\nm\t\nz\ta", :no_names(3))
+  file = "\tm\n\n{each("m\tm", "m\tg", "adam\tZoe")}\nm\t\nz\ta"
+  expect_mistake(file, "line 3: TO has to be empty or come after FROM")
 }
 
 test "an overlap gives both of its lines" {
-  expect_mistake(each("\n\tn\n\ng\t", "\ng\t\n\n\tn", "\n\t\n\n\t", "\n\t\n\ng\tn"), :overlap(2, 4))
+  file = each("\n\tn\n\ng\t", "\ng\t\n\n\tn", "\n\t\n\n\t", "\n\t\n\ng\tn")
+  expect_mistake(file, "line 4: this overlaps the range on line 2")
 }
 
 test "a gap gives the names that have no range" {
-  expect_mistake("n\t\n\tg", :gap(Range { low: "g", high: "n" }))
-  expect_mistake("\tm\nm \t", :gap(Range { low: "m", high: "m " }))
-  expect_mistake("user:\t", :gap(Range { low: "", high: "user:" }))
-  expect_mistake("\tz", :gap(Range { low: "z", high: none }))
-  expect_mistake(each("", "\n\r\n", "\u{feff}"), :gap(Range { low: "", high: none }))
+  gap = "there's a gap: no range has the names"
+  expect_mistake("n\t\n\tg", "{gap} from \"g\" to \"n\"")
+  expect_mistake("\tm\nm \t", "{gap} from \"m\" to \"m \"")
+  expect_mistake("user:\t", "{gap} from the start to \"user:\"")
+  expect_mistake("\tz", "{gap} from \"z\" to the end")
+  expect_mistake(each("", "\n\r\n", "\u{feff}"), "{gap} from the start to the end")
 }

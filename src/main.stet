@@ -13,6 +13,7 @@ import ./replay_file
 import ./simulation { Patience, Settings }
 import ./summary
 import ./timeline { Timeline }
+import ./tsv
 import ./work { Work }
 
 // Imports a skewed directory into simulated nodes that keep one sorted range each, through crashes
@@ -86,23 +87,21 @@ fn refuse_clash(option: Str, others: [Str]) {
   fail cli.invalid("ranges", system.unquoted_line(message))
 }
 
-data BadRanges { file: cli.File, mistake: layout_file.Mistake }
+data BadFile { name: LogLine, mistake: tsv.Mistake }
 
 fn Options.read_layout(self) -> Layout {
   file = @ranges else return Layout.even(@nodes)
   refuse_clash("--ranges", ["--nodes"])
   contents = io.reader(file.path()).read_all()
-  layout_file.parse(contents) catch mistake { fail BadRanges { file, mistake } }
+  layout_file.parse(contents) catch mistake { fail BadFile { name: "{file}", mistake } }
 }
-
-data BadReplay { input: LogLine, line: replay_file.BadLine }
 
 fn Options.read_work(self) -> Work {
   file = @replay else return made_up.make_work(@seed, @rows, @hot, @skew, @sorted)
   refuse_clash("--replay", ["--rows", "--hot", "--skew", "--sorted"])
-  input: LogLine = if file.file() is some(named) { "{named}" } else { "standard input" }
+  name: LogLine = if file.file() is some(named) { "{named}" } else { "standard input" }
   contents = io.reader_or_stdin(file.path()).read_all()
-  replay_file.parse(contents) catch line { fail BadReplay { input, line } }
+  replay_file.parse(contents) catch mistake { fail BadFile { name, mistake } }
 }
 
 spec fn has_written_every_scan() -> Bool {
@@ -142,9 +141,7 @@ fn main() -> u8 {
     return match e {
       cli.Error(clash) => cli.report(clash)
       io.Error(reason) => io.report(2, "ranges: {reason}")
-      BadRanges(bad) => io.report(2, "ranges: {bad.file}: {bad.mistake}")
-      BadReplay(bad) =>
-        io.report(2, "ranges: {bad.input}: line {bad.line.number}: {bad.line.mistake.message}")
+      BadFile(bad) => io.report(2, "ranges: {bad.name}: {bad.mistake}")
     }
   }
 

@@ -636,23 +636,22 @@ test "a mistake in a replay names its file, or standard input" with scenarios {
   })
 }
 
-table line_with(mistake: replay_file.Mistake) -> List<u8> {
-  :not_utf8        => concat(["put\t", [0xff]])
-  :unknown_command => concat(["get\tann"])
-  :no_name         => concat(["delete"])
-  :too_many_fields => concat(["scan\ta\tb\tc"])
-}
-
 test "every mistake in a replay says which input and line it's in" with scenarios {
-  mistake = each(replay_file.Mistake.all)
+  (line, problem) = each(
+    (concat(["put\t", [0xff]]), "this isn't UTF-8"),
+    (concat(["get\tann"]), "the command has to be put, delete or scan"),
+    (concat(["delete"]), "the name is empty or missing"),
+    (concat(["scan\ta\tb\tc"]), "there are too many fields"),
+  )
+
   (file, name) = each(("work.tsv", "work.tsv"), ("./old.tsv", "./old.tsv"), ("-", "standard input"))
   other_options = each("", "--ranges ranges.tsv")
-  work = concat(["scan\n\n", line_with(mistake)])
+  work = concat(["scan\n\n", line])
   with_tool(() => {
     write_file("ranges.tsv", "\tm\nm\t\n")
     if file != "-" { write_file(file, work) }
     expect run_command("--replay {file} {other_options}", work)
-      == CommandResult { exit_code: 2, stderr: "ranges: {name}: line 3: {mistake.message}\n" }
+      == CommandResult { exit_code: 2, stderr: "ranges: {name}: line 3: {problem}\n" }
   })
 }
 

@@ -23,7 +23,7 @@ test "a line ends in LF, in CR LF or at the file's end, and empty ones are skipp
 
 test "a byte order mark is skipped only at the start" {
   expect parse("\u{feff}put\tal\n").changes == [put("al", 0, "")]
-  expect parse("\n\u{feff}put\tal\n") fails BadLine { number: 2, .. }
+  expect parse("\n\u{feff}put\tal\n") fails tsv.Mistake { line: some(2), .. }
 }
 
 fn range_of(line: Str) -> Text {
@@ -37,20 +37,23 @@ test "a scan's ends may be empty or missing, and compare by their bytes" {
   expect range_of(each("scan\tm\tm", "scan\tadam\tZoe", "scan\tÉ\tz")) == "none"
 }
 
-fn expect_mistake(line: [u8], expected: Mistake) {
+fn expect_mistake(line: [u8], problem: Str) {
   file = concat(["scan\n\r\n", line, "\nget\n", [0xff]])
-  expect parse(file) fails BadLine { number: 3, mistake } and mistake == expected
+  expect parse(file) fails mistake and "{mistake}" == "line 3: {problem}"
 }
 
 test "the first line with a mistake is given, counting empty ones" {
   for line in ["get\tal", "PUT\tal", "put al", " ", "\tal", "scan "] {
-    expect_mistake(line, :unknown_command)
+    expect_mistake(line, "the command has to be put, delete or scan")
   }
 
-  for line in ["put", "put\t", "put\t\t1", "delete", "delete\t"] { expect_mistake(line, :no_name) }
+  for line in ["put", "put\t", "put\t\t1", "delete", "delete\t"] {
+    expect_mistake(line, "the name is empty or missing")
+  }
+
   for line in ["put\tal\t1\t", "delete\tal\t", "scan\ta\tb\tc", "scan\t\t\t"] {
-    expect_mistake(line, :too_many_fields)
+    expect_mistake(line, "there are too many fields")
   }
 
-  expect_mistake(concat(["put\tal\t", [0xc3]]), :not_utf8)
+  expect_mistake(concat(["put\tal\t", [0xc3]]), "this isn't UTF-8")
 }
