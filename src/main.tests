@@ -1,6 +1,9 @@
 // These tests run the real main on a simulated machine.
 import server/scenarios { CommandResult, run_command, write_file }
+import ./layout { Layout }
+import ./made_up
 import ./model
+import ./network { Faults }
 
 fn with_tool(scene: fn()) { scenarios.run(main, autostart: false, scene) }
 
