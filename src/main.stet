@@ -14,7 +14,7 @@ spec fn has_written_every_scan() -> Bool {
     and after Stdout.write(_) returned _ { Stdout.flush called }
 }
 
-fn main() -> u8 {
+pub fn main() -> u8 {
   // A broken rule always exits with 3, and prints no summary.
   claim if simulation.run failed audit.Violation(_) {
     result == 3 and summary.describe never called
