@@ -1,4 +1,4 @@
-// A slow and obvious replay, written from the ticket's words. It shares no code with the program.
+// A slow and obvious replay, written from README.md's words. It shares no code with the program.
 import random
 
 pub data Model {

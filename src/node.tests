@@ -1,6 +1,6 @@
 // A few nodes whose messages a test delivers by hand. Node 0 has the names below b, node 1 has
 // those under b, and so on. The first threshold is 8.
-type Bench { nodes: List<Node>, mail: Deque<Envelope> = Deque(), history: List<Envelope> = [] }
+type Bench { nodes: List<Node>, mail: Deque<Envelope> = Deque(), sent: List<Envelope> = [] }
 
 fn letter(index: Int) -> Text { "{Char(u8(97 + index))}" }
 
@@ -26,7 +26,7 @@ fn Bench.new(counts: [Int]) -> Bench {
 fn Bench.collect(edit self, id: NodeId) {
   for envelope in @nodes[id].take_outbox() {
     @mail.push_back(envelope)
-    @history.push(envelope)
+    @sent.push(envelope)
   }
 }
 
@@ -80,7 +80,7 @@ fn Bench.put(edit self, id: NodeId, name: Str) -> Bool {
 }
 
 // Each node's range and row count, in the order of their ids.
-fn Bench.layout(self) -> Text {
+fn Bench.loads(self) -> Text {
   @nodes
     .map(node => if node.load() is some(load) { "{load.range}={load.rows}" } else { "none" })
     .join(" ")
@@ -94,7 +94,7 @@ test "a node stores a row once, and only if the name is in its range" {
   var bench = Bench([0, 0])
   expect not bench.put(0, "bo")
   expect bench.put(1, "bo") and bench.put(1, "bo")
-  expect bench.layout() == "..b=0 b..=1"
+  expect bench.loads() == "..b=0 b..=1"
 }
 
 test "a node that crosses a threshold tells the others" {
@@ -121,14 +121,14 @@ test "a crash keeps the rows, and the node asks for the news that it forgot" {
   bench.restart(0)
   expect bench.nodes[0].heard_rows(1) is none
   bench.deliver_all()
-  expect bench.nodes[0].heard_rows(1) == 5 and bench.layout() == "..b=3 b..=5"
+  expect bench.nodes[0].heard_rows(1) == 5 and bench.loads() == "..b=3 b..=5"
 }
 
 test "the row that crosses a threshold starts a slide" {
   var bench = Bench([5, 8, 1])
   expect bench.put(1, "bo")
   bench.deliver_all()
-  expect bench.layout() == "..b=5 b..b05=5 b05..=5"
+  expect bench.loads() == "..b=5 b..b05=5 b05..=5"
   expect bench.nodes.all(node => node.role is :free)
 }
 
@@ -147,7 +147,7 @@ test "a neighbor that turns out to be full is let go" {
   expect bench.put(1, "bo")
   bench.tick(0)
   bench.finish(0)
-  expect bench.layout() == "..b=12 b..=5" and bench.nodes[0].moves_led == 1
+  expect bench.loads() == "..b=12 b..=5" and bench.nodes[0].moves_led == 1
 }
 
 test "of two moves that want one node, the more crowded waits and the other gives up" {
@@ -156,9 +156,9 @@ test "of two moves that want one node, the more crowded waits and the other give
   bench.tick(first)
   bench.tick(2 - first)
   bench.finish(2)
-  expect bench.layout()
+  expect bench.loads()
     == if first == 2 { "..b=12 b..c09=9 c09..=9" } else { "..a06=6 a06..c06=12 c06..=12" }
-  expect bench.history.any(envelope => envelope.message is :move(_, :refused)) == (first == 2)
+  expect bench.sent.any(envelope => envelope.message is :move(_, :refused)) == (first == 2)
 }
 
 test "a hold that arrives after its release is ignored" {
@@ -173,7 +173,7 @@ test "a hold that arrives after its release is ignored" {
 
 // Runs node 0's move, but loses one message and may crash a node at that point. Then it delivers
 // every message a second time.
-fn layout_after_faults(counts: [Int], lost: Int, crashed: NodeId?) -> Text {
+fn loads_after_faults(counts: [Int], lost: Int, crashed: NodeId?) -> Text {
   var bench = Bench(counts)
   bench.tick(0)
   for _ in 0..lost {
@@ -183,24 +183,24 @@ fn layout_after_faults(counts: [Int], lost: Int, crashed: NodeId?) -> Text {
   bench.mail.pop_front()
   if crashed is some(id) { bench.restart(id) }
   bench.finish(0)
-  for envelope in copy bench.history { bench.deliver(envelope) }
+  for envelope in copy bench.sent { bench.deliver(envelope) }
   bench.finish(0)
-  bench.layout()
+  bench.loads()
 }
 
 test "a slide has the same result after a loss and a crash at any point, and a replay" {
   crashed: NodeId? = each(none, 0, 1)
-  expect layout_after_faults([12, 0], each(0..16), crashed) == "..a06=6 a06..=6"
+  expect loads_after_faults([12, 0], each(0..16), crashed) == "..a06=6 a06..=6"
 }
 
 test "a recruit gives its range to its heir, and only then takes half of the crowded node's" {
   var bench = Bench([9, 20, 9, 3, 5])
   bench.tick(1)
   vacated = bench.intercept(step => step is :vacated)
-  expect bench.layout() == "..b=9 b..c=20 c..d=9 none d..=8"
+  expect bench.loads() == "..b=9 b..c=20 c..d=9 none d..=8"
   bench.deliver(vacated)
   bench.deliver_all()
-  expect bench.layout() == "..b=9 b..b10=10 c..d=9 b10..c=10 d..=8"
+  expect bench.loads() == "..b=9 b..b10=10 c..d=9 b10..c=10 d..=8"
 }
 
 test "a recruiting move becomes a slide if a neighbor is lighter than the board said" {
@@ -212,7 +212,7 @@ test "a recruiting move becomes a slide if a neighbor is lighter than the board 
   bench.tick(1)
   expect bench.nodes[1].role is :leading(_, helpers, _) and helpers.sorted() == [0, 2, 3, 4]
   bench.deliver_all()
-  expect bench.layout() == "..b=9 b..b11=11 b11..d=11 d..e=3 e..=5"
+  expect bench.loads() == "..b=9 b..b11=11 b11..d=11 d..e=3 e..=5"
 }
 
 test "a recruit that has filled up since its news stays where it is" {
@@ -220,12 +220,12 @@ test "a recruit that has filled up since its news stays where it is" {
   expect bench.put(2, "cy")
   bench.tick(0)
   bench.finish(0)
-  expect bench.layout() == "..b=20 b..c=9 c..=5" and bench.nodes[0].moves_led == 1
+  expect bench.loads() == "..b=20 b..c=9 c..=5" and bench.nodes[0].moves_led == 1
 }
 
 test "recruiting has the same result after a loss and a crash at any point, and a replay" {
   crashed: NodeId? = each(none, 0, 1, 2, 3)
-  expect layout_after_faults([20, 9, 6, 3], each(0..48), crashed)
+  expect loads_after_faults([20, 9, 6, 3], each(0..48), crashed)
     == "..a10=10 b..c=9 c..=9 a10..b=10"
 }
 
@@ -234,7 +234,7 @@ test "a move that waits for a node gets it as soon as it's free, without asking 
   bench.tick(0)
   bench.tick(2)
   bench.deliver_all()
-  expect bench.layout() == "..a06=6 a06..c06=12 c06..=12"
+  expect bench.loads() == "..a06=6 a06..c06=12 c06..=12"
 }
 
 test "a leader that crashes after every step still finishes its move" {
@@ -245,7 +245,7 @@ test "a leader that crashes after every step still finishes its move" {
     if envelope.to == :node(0) and envelope.message is :move(_, _) { bench.restart(0) }
   }
 
-  expect bench.layout() == "..a10=10 b..c=9 c..=9 a10..b=10" and bench.nodes[0].role is :free
+  expect bench.loads() == "..a10=10 b..c=9 c..=9 a10..b=10" and bench.nodes[0].role is :free
 }
 
 fn Bench.ask_to_hold(edit self, id: NodeId, move: Move) {
@@ -302,26 +302,26 @@ test "a node that deletes leave light is slid into" {
   bench.deliver_all()
   bench.tick(0)
   bench.finish(0)
-  expect bench.layout() == "..a08=8 a08..=8"
+  expect bench.loads() == "..a08=8 a08..=8"
 }
 
 test "late puts and deletes do no harm after their names have moved, and the nodes restarted" {
   var bench = Bench([9, 20, 9, 4, 5])
-  history = [
+  changes = [
     Change { name: "d00", number: 20, value: none },
     Change { name: "d01", number: 21, value: none },
     Change { name: "d01", number: 22, value: "back" },
     Change { name: "d02", number: 23, value: "new" },
   ]
 
-  for change in history { expect bench.offer(3, change) }
+  for change in changes { expect bench.offer(3, change) }
   bench.tick(1)
   bench.finish(1)
-  expect bench.layout() == "..b=9 b..b10=10 c..d=9 b10..c=10 d..=8"
+  expect bench.loads() == "..b=9 b..b10=10 c..d=9 b10..c=10 d..=8"
   bench.restart(4)
 
   expect not bench.offer(4, Change { name: "d00", number: 0 })
-  expect bench.offer(4, history[1]) and bench.offer(4, Change { name: "d02", number: 2 })
+  expect bench.offer(4, changes[1]) and bench.offer(4, Change { name: "d02", number: 2 })
   heir = bench.nodes[4].holdings.shard else panic("the heir has a range")
   expect ["d00", "d01", "d02"].map(name => heir.rows.get(name)?.value) == [none, "back", "new"]
 }

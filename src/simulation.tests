@@ -45,12 +45,13 @@ test "a stormy run has every kind of fault and move, and competing moves that gi
 // Much above these chances, a run needs more patience than a test has. The next test covers those.
 type Survivable = Int where 0 <= it <= 50
 type FewCrashes = Int where 0 <= it <= 15
-type FewNodes = Int where 1 <= it <= 10
-type LowThreshold = Int where 1 <= it <= 20
+
+type SampleNodes = Int where 1 <= it <= 10
+type SampleThreshold = Int where 1 <= it <= 20
 
 data Sample {
-  nodes: FewNodes,
-  threshold: LowThreshold,
+  nodes: SampleNodes,
+  threshold: SampleThreshold,
   rows: u8,
   skew: Percent,
   is_sorted: Bool,
