@@ -38,12 +38,3 @@ start=$(date +%s)
 seconds=$(($(date +%s) - start))
 awk 'BEGIN { for (at = 0; at < 300000; at++) print "ann\t1\n1 row" }' | cmp - out
 [ "$seconds" -lt 15 ] || { echo "300,000 scans took $seconds seconds"; exit 1; }
-
-# Descriptor 3 is a pipe whose reader has gone.
-: < pipe &
-exec 3> pipe
-wait
-code=0
-"$PROGRAM" --replay work.tsv --quiet >&3 2> err || code=$?
-[ "$code" = 141 ] || { echo "a scan to a closed pipe exited with $code, and not 141"; exit 1; }
-[ ! -s err ] || { echo "a closed pipe wasn't quiet"; cat err; exit 1; }

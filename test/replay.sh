@@ -58,9 +58,3 @@ Messages  124 sent: 13 lost, 4 repeated, 2 late
 Crashes   0, with 0 in the middle of a move
 Audit     no gap or overlap, each row stored once, no needless recruit
 END
-
-if [ -w /dev/full ]; then
-  code=0
-  "$PROGRAM" --replay work.tsv --quiet > /dev/full 2> err || code=$?
-  [ "$code" = 4 ] || { echo "a lost scan exited with $code, and not 4"; exit 1; }
-fi

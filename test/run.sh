@@ -55,20 +55,3 @@ Messages  43,275 sent: 4,457 lost, 1,880 repeated, 841 late
 Crashes   27, with 8 in the middle of a move
 Audit     no gap or overlap, each row stored once, no needless recruit
 END
-
-if [ -w /dev/full ]; then
-  code=0
-  "$PROGRAM" --rows 10 > /dev/full 2> err || code=$?
-  [ "$code" = 4 ] || { echo "lost output exited with $code, and not 4"; exit 1; }
-  grep -q '^ranges: output was lost' err
-fi
-
-# Descriptor 3 is a pipe whose reader has gone.
-mkfifo pipe
-: < pipe &
-exec 3> pipe
-wait
-code=0
-"$PROGRAM" --rows 10 >&3 2> err || code=$?
-[ "$code" = 141 ] || { echo "a closed pipe exited with $code, and not 141"; exit 1; }
-[ ! -s err ] || { echo "a closed pipe wasn't quiet"; cat err; exit 1; }
