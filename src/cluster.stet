@@ -19,6 +19,8 @@ pub data Moved {
   split: Tally = Tally {},    // From a crowded node to its recruit.
 }
 
+pub fn Moved.total_rows(self) -> Int { @slid.rows + @vacated.rows + @split.rows }
+
 // The scans that have passed the audit, their rows, and the most nodes that gave rows to one.
 pub data Scanned { scans: Size = 0, rows: Size = 0, most_nodes: Size = 0 }
 

@@ -1,7 +1,7 @@
-// Describes a finished run: who holds what, how even that is, and what it cost.
+// Words the report of a finished run: who holds what, how even that is, and what it cost.
 import unicode
-import ./audit
 import ./cluster { Cluster, Moved, Scanned }
+import ./figures { Figures }
 import ./network { Traffic }
 import ./shard { Entry }
 import ./simulation { Crashes, Outcome }
@@ -10,12 +10,13 @@ const bar_width = 30
 
 pub fn describe(outcome: Outcome) -> Text {
   cluster = outcome.cluster
-  wording = wording_for(cluster)
+  figures = Figures(outcome)
+  wording = wording_for(cluster, figures.rows_between_nodes)
   """
-    {chart(cluster)}
+    {chart(figures)}
     Result    {result(outcome, wording.progress)}
-    Balance   {balance(outcome)}
-    Moves     {moves(cluster)}
+    Balance   {balance(figures)}
+    Moves     {moves(cluster.moved, figures.attempts)}
     Moved     {rows_moved(cluster.moved)}{wording.scans_line}
     Messages  {messages(outcome.traffic)}
     Crashes   {crashes(outcome.crashes)}
@@ -31,18 +32,16 @@ pub fn describe_scan(entries: [Entry]) -> Text {
   text
 }
 
-// One line for each of the ranges that the audit checks, in alphabetical order.
-fn chart(cluster: Cluster) -> Text {
-  most = most_rows(cluster)
+fn chart(figures: Figures) -> Text {
   var lines: List<List<Text>> = [["node", "from", "rows"]]
-  for home in audit.homes_of(cluster.nodes) {
+  for home in figures.homes {
     (low, rows) = (home.shard.range.low[..], home.shard.rows.size)
     node = if home.taker is none { "{home.node}" } else { "-" }
     var line: List<Text> = [node, if low.is_empty() { "(start)" } else { low }, rows.with_commas()]
     if home.taker is some(taker) {
       line.push("on its way from node {home.node} to node {taker}")
     } else if rows > 0 {
-      line.push("#".repeat((rows * bar_width).ceil_div(most)))
+      line.push("#".repeat((rows * bar_width).ceil_div(figures.most_rows)))
     }
 
     lines.push(line)
@@ -54,9 +53,8 @@ fn chart(cluster: Cluster) -> Text {
 // The report speaks of an import's rows, but of a replay's lines and scans.
 data Wording { progress: Text, scans_line: Text = "" }
 
-fn wording_for(cluster: Cluster) -> Wording {
+fn wording_for(cluster: Cluster, in_parcels: Int) -> Wording {
   (done, total) = (cluster.importer.lines_done().with_commas(), cluster.importer.work.line_count())
-  in_parcels = cluster.stored_rows - cluster.nodes.sum(node => node.holdings.row_count())
   match cluster.importer.work.source {
     :made_up => Wording {
       progress: "{done} of {total.with_noun("row")} confirmed and {in_parcels.with_commas()}",
@@ -77,40 +75,20 @@ fn result(outcome: Outcome, progress: Str) -> Text {
   }
 }
 
-fn balance(outcome: Outcome) -> Text {
-  cluster = outcome.cluster
-  fewest = cluster.nodes.map(node => node.holdings.row_count()).min() else panic("no nodes")
-  most = most_rows(cluster)
+fn balance(figures: Figures) -> Text {
+  (fewest, most) = (figures.fewest_rows, figures.most_rows)
   ratio = if fewest > 0 { " ({(F64(most) / F64(fewest)).to_fixed(2)} to 1)" } else { "" }
   "{fewest.with_commas()} to {most.with_noun("row")} a node{ratio};"
-    + " with no moves, up to {most_rows_without_moves(outcome).with_commas()}"
+    + " with no moves, up to {figures.most_rows_without_moves.with_commas()}"
 }
 
-fn most_rows(cluster: Cluster) -> Int {
-  cluster.nodes.map(node => node.holdings.row_count()).max() else panic("no nodes")
-}
-
-// What the fullest node would hold of the rows left at the end, if no boundary had ever moved.
-fn most_rows_without_moves(outcome: Outcome) -> Int {
-  ranges = outcome.first_layout.ranges.sorted_by(range => range.low[..])
-  var counts = List.filled(ranges.size, 0)
-  outcome.cluster.importer.work.each_name_left(name => {
-    counts[ranges.partition_point(range => range.low <= name) - 1] += 1
-  })
-
-  counts.max() else panic("no nodes")
-}
-
-fn moves(cluster: Cluster) -> Text {
-  slides = cluster.moved.slid.parcels.with_noun("slide")
-  recruits = cluster.moved.vacated.parcels.with_noun("recruit")
-  attempts = cluster.nodes.sum(node => node.moves_led).with_noun("attempt")
-  "{slides} and {recruits}, from {attempts}"
+fn moves(moved: Moved, attempts: Int) -> Text {
+  "{moved.slid.parcels.with_noun("slide")} and {moved.vacated.parcels.with_noun("recruit")},"
+    + " from {attempts.with_noun("attempt")}"
 }
 
 fn rows_moved(moved: Moved) -> Text {
-  total = moved.slid.rows + moved.vacated.rows + moved.split.rows
-  "{total.with_noun("row")}: {moved.slid.rows.with_commas()} slid,"
+  "{moved.total_rows().with_noun("row")}: {moved.slid.rows.with_commas()} slid,"
     + " {moved.vacated.rows.with_commas()} from recruits,"
     + " {moved.split.rows.with_commas()} to recruits"
 }

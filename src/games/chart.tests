@@ -40,9 +40,9 @@ fn start_and_rows(shard: Shard) -> Text {
   "{if shard.range.low == "" { "(start)" } else { shard.range.low }} {shard.rows.size}"
 }
 
-// The lines that a stall right now would chart, without their bars or padding.
-fn printed_chart(cluster: Cluster) -> List<Text> {
-  report = summary.describe(Outcome {
+// The report that a stall right now would print.
+fn stalled_report(cluster: Cluster) -> Text {
+  summary.describe(Outcome {
     is_settled: false,
     elapsed: 1s,
     first_layout: Layout.even(cluster.nodes.size),
@@ -50,7 +50,10 @@ fn printed_chart(cluster: Cluster) -> List<Text> {
     traffic: Traffic {},
     crashes: Crashes {},
   })
+}
 
+// The chart's lines, without their bars or padding.
+fn chart_in(report: Str) -> List<Text> {
   report.cut_text("\n\n").0.lines()[1..].map(line => line.replace("#", "").words().list().join(" "))
 }
 
@@ -61,7 +64,12 @@ fn play_charts(seed: Int, node_count: NodeCount, threshold: Threshold) -> (Int, 
   for _ in 0..2000 {
     game.misbehave()
     expected = game.true_chart()
-    expect printed_chart(game.cluster) == expected.map(line => line.1)
+    report = stalled_report(game.cluster)
+    expect chart_in(report) == expected.map(line => line.1)
+
+    // The rows between nodes are just those that no node serves.
+    served = game.cluster.nodes.sum(node => node.holdings.row_count())
+    expect report.contains(" and {game.cluster.stored_rows - served} between nodes\n")
 
     // A reader takes each line to end where the next one starts.
     expect expected[0].0.low == ""
