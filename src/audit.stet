@@ -24,6 +24,10 @@ pub fn homes_of(nodes: [Node]) -> List<Home> {
   var homes = List<Home>()
   for node in nodes {
     if node.holdings.shard is some(kept) { homes.push(Home { node: node.id, shard: kept }) }
+
+    // Any one name tells whether a parcel has been taken. Its taker serves none of its names until
+    // it takes them all, in one step. It then keeps them at least until it's released, which is
+    // only after the giver has dropped the parcel.
     if node.holdings.parcel is some(parcel)
         and not nodes[parcel.to].holdings.serves(parcel.shard.range.low) {
       homes.push(Home { node: node.id, shard: parcel.shard.value, taker: parcel.to })

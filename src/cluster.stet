@@ -75,6 +75,9 @@ pub fn Cluster.deliver(edit self, envelope: Envelope) -> List<Envelope> {
   @nodes[id].receive(envelope.from, envelope.message)
   after = glance_at(@nodes[id])
   if envelope.message is :apply(_) {
+    // The range audit sorts every shard, and would learn nothing here. Node.receive claims that a
+    // change moves no boundary, and the count that the audit expects comes from this very line. The
+    // final audit checks what each change left, by name.
     @stored_rows += @nodes[id].holdings.row_count() - (before.load?.rows else 0)
   } else if after != before {
     audit.check_ranges(@nodes, @stored_rows)
@@ -107,6 +110,10 @@ fn glance_at(node: Node) -> Glance {
 fn Cluster.watch_departure(edit self, giver: NodeId) {
   parcel = @nodes[giver].holdings.parcel else panic("the giver has just packed a parcel")
   move = @nodes[giver].role.move() else panic("rows only leave in a move")
+
+  // A parcel doesn't say what it's for, but only a recruit is ever without a shard: from when it
+  // packs its whole range until it takes its new one. So a giver with none is a recruit that's
+  // leaving, and a taker with none is a recruit that's waiting. In a slide, both have one.
   if @nodes[giver].holdings.shard is none {
     // The recruit counts where it was, in case it's the very neighbor that could have helped.
     vacated = Load { node: giver, range: parcel.shard.range, rows: parcel.shard.rows.size }

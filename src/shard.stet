@@ -67,6 +67,10 @@ pub fn Shard.apply(edit self, change: Change) -> ignorable Bool {
     return true
   }
 
+  // That leaves the deletes, and the puts that are no later than the last delete. Such a put can't
+  // add a name, which that delete may have removed, but it does replace an older row. The
+  // importer's are all late copies, since it sends a delete after the earlier puts, so they stop at
+  // this test.
   if change.number <= @latest(change.name) { return change.value is none or @rows.has(change.name) }
   if change.row() is some(row) {
     _ = @rows.put(change.name, row)

@@ -51,6 +51,15 @@ test "a delete removes only an earlier row, and only a later put brings the name
   expect shard.rows.keys() == ["al", "bo", "cy"]
 }
 
+test "a put from before the last delete replaces an older row, but adds no name" {
+  var shard = shard_of(["al", "bo"])
+  shard.apply(deleted("bo", 9))
+  expect shard.apply(Change { name: "al", number: 5, value: "new" })
+  expect shard.apply(Change { name: "al", number: 4, value: "old" })
+  expect not shard.apply(Change { name: "cy", number: 6 })
+  expect shard.rows.keys() == ["al"] and shard.rows.get("al") == Row { number: 5, value: "new" }
+}
+
 test "a deleted name stays deleted in whichever shard it moves to" {
   var giver = shard_of(["al", "bo", "cy", "di", "ed"])
   side: Side = each(:left, :right)
