@@ -121,9 +121,6 @@ pub fn Node.restart(edit self) {
 }
 
 pub fn Node.tick(edit self) {
-  claim identical(@holdings, old @holdings)
-  claim @role == old @role or @has_begun_move(old self)
-
   @repeat_news()
   @send_parcel()
   @send_requests()
