@@ -47,11 +47,6 @@
 
 ### The report
 - Deleted rows count in no load and no row count, "Moved" included.
-- A replay's `Result` line gives the rows left at the end, or the lines done if it stalled.
-- In a stalled replay, "with no moves" counts the rows that the whole file would leave.
-- "Moved" counts a row once for each parcel that it's in, however often that parcel is sent.
-  "Attempts" includes moves that gave way to another, or that found their news was stale.
-- The `Scans` line counts finished scans. A node with no rows in a scan's range didn't give it any, and
-  one that gave rows twice counts once.
+- In the `Scans` line, a node that gave rows to one scan twice counts once.
 - "Late" counts each copy of a repeated message, so it can exceed "sent". "Lost" leaves out messages
   that reach a node that's down, and neither counts those that a crash kept from being sent.
